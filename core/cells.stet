@@ -1,0 +1,174 @@
+// Keeps the count of whole units in each cell, and the ledger. Nothing else can change either, and
+// there's no floating point in the counting.
+//
+// Face i is the left edge of cell i, so n cells have n + 1 faces. A flow is positive to the right.
+
+// Flows are measured in grains, which are fractions of a unit.
+pub const grains_per_unit = 1 << 52
+
+const half_unit = 1 << 51
+
+// The grains that cross a face in one step.
+pub type Flow = i128 where -(1 << 116) <= it <= 1 << 116
+
+// The grains by which the flow across a face is ahead of the whole units that have crossed it.
+type Carry = Int where -half_unit <= it < half_unit
+
+pub type Count = Int where it >= 0
+
+// The whole units that have come in and gone out at one end.
+pub data Crossings { inflow: Count = 0, outflow: Count = 0 }
+
+pub data Ledger { left: Crossings = Crossings {}, right: Crossings = Crossings {} }
+  where left.inflow + right.inflow <= Int.max_value()
+    and left.outflow + right.outflow <= Int.max_value()
+
+pub fn Ledger.inflow(self) -> Int { @left.inflow + @right.inflow }
+
+pub fn Ledger.outflow(self) -> Int { @left.outflow + @right.outflow }
+
+// Adds the units that came in at each end, which are negative if they went out. Returns none if
+// the ledger has no room for them.
+fn Ledger.with_entries(self, left: i128, right: i128) -> Ledger? {
+  inflow = i128(@inflow()) + max(left, 0) + max(right, 0)
+  outflow = i128(@outflow()) - min(left, 0) - min(right, 0)
+  if max(inflow, outflow) > Int.max_value() { return none }
+  Ledger { left: @left.with_entry(left), right: @right.with_entry(right) }
+}
+
+fn Crossings.with_entry(self, inward: i128) -> Crossings {
+  Crossings { inflow: Int(@inflow + max(inward, 0)), outflow: Int(@outflow - min(inward, 0)) }
+}
+
+// In a ring, the first and last faces are the same one.
+pub type Cells {
+  pub readonly amounts: List<Int>,
+  pub readonly is_ring: Bool,
+  pub readonly starting_total: Count,
+  pub readonly ledger: Ledger,
+  carries: List<Carry>,
+} where amounts.size > 0 and carries.size == amounts.size + 1
+  claim @amounts.sum()
+    == @starting_total
+      + @ledger.left.inflow
+      + @ledger.right.inflow
+      - @ledger.left.outflow
+      - @ledger.right.outflow
+  claim @amounts.sum() <= Int.max_value()
+  claim every amount in @amounts { amount >= 0 }
+  claim every cell in 0..@amounts.size { grains_in(@amounts, @carries, cell) >= 0 }
+  claim if @is_ring {
+    @carries[0] == @carries[@amounts.size] and @ledger == Ledger {}
+  }
+
+// What a cell would hold if units could be split. It's less than one unit from the cell's amount,
+// so as long as it isn't negative, the amount can't be.
+fn grains_in(amounts: [Int], carries: [Carry], cell: Int) -> i128 {
+  i128(amounts[cell]) * grains_per_unit + carries[cell] - carries[cell + 1]
+}
+
+// Returns none if the total doesn't fit in an Int.
+pub fn Cells.new(amounts: [Int], is_ring: Bool) -> Cells? {
+  proved require amounts.size > 0, amounts.all(amount => amount >= 0)
+  claim (result is none) == (amounts.sum() > Int.max_value())
+  claim if result is some(cells) {
+    cells.amounts == amounts and cells.is_ring == is_ring and cells.ledger == Ledger {}
+  }
+
+  var total = 0
+  for amount in amounts { total = try total.checked_add(amount) }
+  carries = List<Carry>.filled(amounts.size + 1, 0)
+  Cells { amounts, is_ring, starting_total: total, ledger: Ledger {}, carries }
+}
+
+// A cell's amount, with the fractions that are on their way in and out.
+pub fn Cells.fractional_amount(self, cell: Int) -> F64 {
+  F64(@amounts[cell]) + F64(@carries[cell] - @carries[cell + 1]) / F64(grains_per_unit)
+}
+
+// The whole units that cross a face, which are the nearest to what's due.
+fn whole_units(carry: Carry, flow: Flow) -> i128 {
+  claim -half_unit <= carry + flow - result * grains_per_unit < half_unit
+
+  (flow + carry + half_unit) >> 52
+}
+
+spec fn Cells.has_room_for(self, flows: [Flow]) -> Bool {
+  left: Int = whole_units(@carries[0], flows[0])
+  right: Int = -whole_units(@carries[@amounts.size], flows[@amounts.size])
+  @is_ring
+    or (@amounts.sum() + left + right <= Int.max_value()
+      and @ledger.inflow() + max(left, 0) + max(right, 0) <= Int.max_value()
+      and @ledger.outflow() - min(left, 0) - min(right, 0) <= Int.max_value())
+}
+
+// Moves whole units across each face, and carries the rest of its flow forward. Returns false, and
+// changes nothing, if the total or the ledger would no longer fit in an Int.
+pub fn Cells.transfer(edit self, flows: [Flow]) -> Bool {
+  proved require flows.size == @amounts.size + 1
+  proved require if @is_ring { flows[0] == flows[@amounts.size] }
+  proved require every cell in 0..@amounts.size {
+    grains_in(@amounts, @carries, cell) + flows[cell] - flows[cell + 1] >= 0
+  }
+
+  claim @starting_total == old @starting_total and @is_ring == old @is_ring
+  claim @amounts.size == old @amounts.size
+  claim if not result { identical(self, old self) }
+  claim result == (old self).has_room_for(flows)
+
+  // No fraction is dropped.
+  claim if result {
+    every cell in 0..@amounts.size {
+      grains_in(@amounts, @carries, cell)
+        == grains_in(old @amounts, old @carries, cell) + flows[cell] - flows[cell + 1]
+    }
+  }
+
+  last = @amounts.size
+  left = whole_units(@carries[0], flows[0])
+  right = whole_units(@carries[last], flows[last])
+  ledger = if @is_ring { @ledger } else { @ledger.with_entries(left, -right) else return false }
+  if i128(@starting_total) + ledger.inflow() - ledger.outflow() > Int.max_value() { return false }
+
+  move_units(edit @amounts, edit @carries, flows)
+  @ledger = ledger
+  true
+}
+
+fn move_units(edit amounts: [Int], edit carries: [Carry], flows: [Flow]) {
+  require carries.size == amounts.size + 1, flows.size == carries.size
+  spec first_units = whole_units(old carries[0], flows[0])
+
+  claim every face in 0..flows.size {
+    carries[face]
+      == old carries[face]
+        + flows[face]
+        - whole_units(old carries[face], flows[face]) * grains_per_unit
+  }
+
+  claim every cell in 0..amounts.size {
+    amounts[cell]
+      == old amounts[cell]
+        + whole_units(old carries[cell], flows[cell])
+        - whole_units(old carries[cell + 1], flows[cell + 1])
+  }
+
+  claim amounts.sum()
+    == (old amounts).sum()
+      + first_units
+      - whole_units(old carries[amounts.size], flows[amounts.size])
+
+  var entering = cross(edit carries[0], flows[0])
+  for cell in 0..amounts.size {
+    leaving = cross(edit carries[cell + 1], flows[cell + 1])
+    amounts[cell] = Int(amounts[cell] + entering - leaving)
+    entering = leaving
+  }
+}
+
+// Returns the whole units that cross a face, and leaves the rest in its carry.
+fn cross(edit carry: Carry, flow: Flow) -> i128 {
+  units = whole_units(carry, flow)
+  carry = Int(flow + carry - units * grains_per_unit)
+  units
+}
