@@ -86,6 +86,75 @@ pub fn Cells.fractional_amount(self, cell: Int) -> F64 {
   F64(@amounts[cell]) + F64(@carries[cell] - @carries[cell + 1]) / F64(grains_per_unit)
 }
 
+// Whether every cell holds or receives at least what it's asked to give.
+pub spec fn Cells.can_afford(self, flows: [Flow]) -> Bool {
+  flows.size == @amounts.size + 1 and every cell in 0..@amounts.size {
+    grains_in(@amounts, @carries, cell) + flows[cell] - flows[cell + 1] >= 0
+  }
+}
+
+// Whether each flow is the one that was wanted, or a smaller one in the same direction.
+spec fn only_reduced(flows: [Flow], wanted: [Flow]) -> Bool {
+  flows.size == wanted.size
+    and every face in 0..flows.size { min(wanted[face], 0) <= flows[face] <= max(wanted[face], 0) }
+}
+
+// Reduces the flows out of any cell that would go negative. A cell may pass on what it receives in
+// the same step, as it has to in dense traffic, where the cars are faster than the waves.
+pub fn Cells.prevent_overdrafts(self, edit flows: [Flow]) {
+  proved require flows.size == @amounts.size + 1
+  proved require if @is_ring { flows[0] == flows[@amounts.size] }
+  claim @can_afford(flows) and only_reduced(flows, old flows)
+  claim if @is_ring { flows[0] == flows[@amounts.size] }
+  claim if @can_afford(old flows) { flows == old flows }
+
+  last = @amounts.size
+  loop {
+    invariant only_reduced(flows, old flows)
+    invariant if @is_ring { flows[0] == flows[last] }
+    invariant if @can_afford(old flows) { flows == old flows }
+
+    @limit_rightward(edit flows)
+    @limit_leftward(edit flows)
+    if not @is_ring or flows[0] == flows[last] { return }
+
+    // The face that closes the ring was reduced on one side, so the other side receives less.
+    smaller = if flows[0] > 0 { flows[last] } else { flows[0] }
+    flows[0] = smaller
+    flows[last] = smaller
+  }
+}
+
+spec fn Cells.can_afford_rightward(self, flows: [Flow]) -> Bool {
+  flows.size == @amounts.size + 1 and every cell in 0..@amounts.size {
+    flows[cell + 1] <= max(grains_in(@amounts, @carries, cell) + flows[cell], 0)
+  }
+}
+
+fn Cells.limit_rightward(self, edit flows: [Flow]) {
+  require flows.size == @amounts.size + 1
+  claim only_reduced(flows, old flows) and flows[0] == old flows[0]
+  claim @can_afford_rightward(flows)
+  claim if @can_afford(old flows) { flows == old flows }
+
+  for cell in 0..@amounts.size {
+    available = max(grains_in(@amounts, @carries, cell) + flows[cell], 0)
+    if flows[cell + 1] > available { flows[cell + 1] = available }
+  }
+}
+
+fn Cells.limit_leftward(self, edit flows: [Flow]) {
+  proved require @can_afford_rightward(flows)
+  claim only_reduced(flows, old flows) and flows[@amounts.size] == old flows[@amounts.size]
+  claim @can_afford(flows)
+  claim if @can_afford(old flows) { flows == old flows }
+
+  for cell in reverse 0..@amounts.size {
+    available = max(grains_in(@amounts, @carries, cell) - flows[cell + 1], 0)
+    if flows[cell] < -available { flows[cell] = -available }
+  }
+}
+
 // The whole units that cross a face, which are the nearest to what's due.
 fn whole_units(carry: Carry, flow: Flow) -> i128 {
   claim -half_unit <= carry + flow - result * grains_per_unit < half_unit
@@ -107,9 +176,7 @@ spec fn Cells.has_room_for(self, flows: [Flow]) -> Bool {
 pub fn Cells.transfer(edit self, flows: [Flow]) -> Bool {
   proved require flows.size == @amounts.size + 1
   proved require if @is_ring { flows[0] == flows[@amounts.size] }
-  proved require every cell in 0..@amounts.size {
-    grains_in(@amounts, @carries, cell) + flows[cell] - flows[cell + 1] >= 0
-  }
+  proved require @can_afford(flows)
 
   claim @starting_total == old @starting_total and @is_ring == old @is_ring
   claim @amounts.size == old @amounts.size

@@ -50,3 +50,44 @@ test "a ledger that doesn't fit is refused" {
   expect not cells.transfer(quarters([-4, -4]))
   expect cells.ledger.inflow() == Int.max_value()
 }
+
+fn afforded(cells: Cells, wanted: [Int]) -> List<Flow> {
+  var flows = quarters(wanted)
+  cells.prevent_overdrafts(edit flows)
+  flows
+}
+
+test "a cell gives no more than it has, and its shortfall is passed down the line" {
+  expect afforded(row([1, 0, 1]), [0, 9, 9, 9]) == quarters([0, 4, 4, 8])
+  expect afforded(row([1, 0, 1]), [-9, -9, -9, 0]) == quarters([-8, -4, -4, 0])
+}
+
+test "a cell that's drawn on from both sides gives what it has just once" {
+  expect afforded(row([0, 1, 0]), [0, -3, 3, 0]) == quarters([0, -3, 1, 0])
+}
+
+test "a cell may pass on more than it holds" {
+  expect afforded(row([1, 1]), [40, 40, 40]) == quarters([40, 40, 40])
+}
+
+test "a shortfall is passed round a ring" {
+  ring = Cells.new([0, 1, 1], true) else panic("the total fits")
+  expect afforded(ring, [9, 9, 0, 9]) == quarters([4, 4, 0, 4])
+  expect afforded(ring, [-9, 0, -9, -9]) == quarters([0, 0, -4, 0])
+}
+
+test "any flows leave the books balanced and no cell negative" (
+  amounts: [u8; 4],
+  steps: List<[i16; 5]>,
+  is_ring: Bool,
+) {
+  var cells = Cells.new(amounts.map(amount => Int(amount)), is_ring) else panic("the total fits")
+  for step in steps {
+    var wanted = step.map(count => Int(count))
+    if is_ring { wanted[4] = wanted[0] }
+    expect cells.transfer(afforded(cells, wanted))
+    expect cells.amounts.all(amount => amount >= 0)
+    expect cells.amounts.sum()
+      == amounts.sum(amount => Int(amount)) + cells.ledger.inflow() - cells.ledger.outflow()
+  }
+}
