@@ -3,8 +3,12 @@
 pub module
 
 import ./core/cells
+import ./core/law
+import ./core/problem
 
 pub type Count = cells.Count
-
-pub type Ledger = cells.Ledger
 pub type Crossings = cells.Crossings
+pub type Law = law.Law
+pub type Ledger = cells.Ledger
+pub type Problem = problem.Problem
+pub type Setting = problem.Setting
