@@ -1,0 +1,45 @@
+// What a law does over the range of densities that's present.
+
+import ./law { Law, checked_flux, checked_speed }
+import ./peaks { Peak }
+import ./problem { Problem }
+
+pub data State { density: F64, flux: F64 }
+
+// The crests and troughs are those of the flux.
+pub type Survey { crests: List<Peak>, troughs: List<Peak> }
+
+pub fn Survey.new(law: Law, low: F64, high: F64) -> Survey fails Problem {
+  crests = peaks.find(low, high, density => checked_flux(law, density))
+  depths = peaks.find(low, high, density => -checked_flux(law, density))
+  Survey { crests, troughs: depths.map(depth => Peak { at: depth.at, height: -depth.height }) }
+}
+
+// Godunov's flux, which is the exact flow across a jump between two states. It's the least flux on
+// the way up from the left density to the right one, or the greatest on the way down.
+pub fn Survey.flux_across(self, left: State, right: State) -> F64 {
+  if left.density <= right.density {
+    var least = min(left.flux, right.flux)
+    for trough in @troughs {
+      if left.density < trough.at < right.density { least = min(least, trough.height) }
+    }
+
+    return least
+  }
+
+  var greatest = max(left.flux, right.flux)
+  for crest in @crests {
+    if right.density < crest.at < left.density { greatest = max(greatest, crest.height) }
+  }
+
+  greatest
+}
+
+pub fn fastest_between(law: Law, low: F64, high: F64) -> F64 fails Problem {
+  var fastest = 0.0
+  for peak in peaks.find(low, high, density => checked_speed(law, density)) {
+    fastest = max(fastest, peak.height)
+  }
+
+  fastest
+}
