@@ -1,14 +1,95 @@
-// Advances a one-dimensional conservation law, and accounts for every unit.
+// Advances a one-dimensional conservation law by finite volumes, and accounts for every unit.
 
 pub module
 
-import ./core/cells
-import ./core/law
+import ./core/boundary as boundaries
+import ./core/cells { Cells }
+import ./core/clock
+import ./core/law as laws
 import ./core/problem
+import ./core/waves { Waves }
 
+pub type Boundary = boundaries.Boundary
 pub type Count = cells.Count
 pub type Crossings = cells.Crossings
-pub type Law = law.Law
+pub type End = boundaries.End
+pub type Law = laws.Law
 pub type Ledger = cells.Ledger
 pub type Problem = problem.Problem
 pub type Setting = problem.Setting
+
+pub data Options {
+  // A cell's density is its amount divided by this.
+  cell_width: F64 = 1.0,
+
+  // The part of a cell that the fastest wave may cross in one step, above 0 and at most 1.
+  courant: F64 = 0.9,
+}
+
+fn Options.check(self) fails Problem {
+  if not (@cell_width.is_finite() and @cell_width > 0.0) { fail :bad_setting(:cell_width) }
+  if not (0.0 < @courant <= 1.0) { fail :bad_setting(:courant) }
+}
+
+// A step that was taken, and the wave speed that limited it.
+pub data Step { from: F64, to: F64, fastest_wave: F64 }
+
+// A row of cells, from left to right, whose time starts at 0.
+pub type Stepper {
+  row: Cells,
+  law: Law,
+  boundary: Boundary,
+  pub readonly options: Options,
+  pub readonly time: F64 = 0.0,
+  pub readonly steps: Int = 0,
+}
+
+pub fn Stepper.new(
+  amounts: [Int],
+  take law: Law,
+  boundary: Boundary,
+  options: Options = Options {},
+) -> Stepper fails Problem {
+  if amounts.is_empty() { fail :no_cells }
+  if amounts.find_where(amount => amount < 0) is some(cell) { fail :negative_amount(cell) }
+  boundary.check()
+  options.check()
+  row = Cells.new(amounts, boundary is :ring) else fail :too_many_units
+  Stepper { row, law, boundary, options }
+}
+
+// The whole units in each cell now.
+pub fn Stepper.amounts(self) -> [Int] { @row.amounts }
+
+// The whole units that have crossed each end since the start.
+pub fn Stepper.ledger(self) -> Ledger { @row.ledger }
+
+pub fn Stepper.starting_total(self) -> Int { @row.starting_total }
+
+// Takes the longest stable step that doesn't pass `target`, or returns none if that's the time
+// already. A failure changes nothing.
+pub fn Stepper.step_toward(edit self, target: F64) -> Step? fails Problem {
+  check_time(target, @time)
+  if target == @time { return none }
+
+  current = Waves(@row, @options.cell_width, @law, @boundary)
+  reach = @options.courant * @options.cell_width
+  to = clock.step_end(@time, target, current.fastest, reach) else fail :step_too_short(@time)
+  step = Step { from: @time, to, fastest_wave: current.fastest }
+
+  var flows = current.flows(step.to - step.from)
+  @row.prevent_overdrafts(edit flows)
+  if not @row.transfer(flows) { fail :too_many_units }
+  @time = step.to
+  @steps += 1
+  step
+}
+
+// Steps until the time is exactly `target`. After a failure, the steps before it stay taken.
+pub fn Stepper.advance_to(edit self, target: F64) fails Problem {
+  while @step_toward(target) is not none {}
+}
+
+fn check_time(time: F64, earliest: F64) fails Problem {
+  if not (time.is_finite() and time >= earliest) { fail :bad_time(time) }
+}

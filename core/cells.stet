@@ -11,6 +11,13 @@ const half_unit = 1 << 51
 // The grains that cross a face in one step.
 pub type Flow = i128 where -(1 << 116) <= it <= 1 << 116
 
+// Returns none if the units are NaN or don't fit in an Int.
+pub fn to_flow(units: F64) -> Flow? {
+  whole = try units.to_int()
+  grains = Int((units - F64(whole)) * F64(grains_per_unit))
+  i128(whole) * grains_per_unit + grains
+}
+
 // The grains by which the flow across a face is ahead of the whole units that have crossed it.
 type Carry = Int where -half_unit <= it < half_unit
 

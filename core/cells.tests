@@ -91,3 +91,8 @@ test "any flows leave the books balanced and no cell negative" (
       == amounts.sum(amount => Int(amount)) + cells.ledger.inflow() - cells.ledger.outflow()
   }
 }
+
+test "a flow keeps its fraction, in either direction" {
+  expect [to_flow(2.25) else 0, to_flow(-0.75) else 0] == quarters([9, -3])
+  expect to_flow(each(1e19, -1e19, F64.nan())) is none
+}

@@ -1,22 +1,35 @@
 // Why a call was refused.
 
 pub table Setting | rule: Str {
+  cell_width      | "must be finite and above 0"
+  courant         | "must be above 0 and at most 1"
+  reservoir       | "must have a finite density of at least 0"
   speed           | "must be finite"
   max_density     | "must be finite and above 0"
   exponent        | "must be finite and at least 1"
 }
 
 pub type Problem =
+  | no_cells
+  | negative_amount(Int)  // This is the cell's index.
   | bad_setting(Setting)
-  | bad_flux(F64)        // The flux at this density is infinite or NaN.
-  | bad_wave_speed(F64)  // So is the wave speed at this one.
+  | bad_time(F64)        // This time isn't finite, or has already passed.
+  | bad_flux(F64)        // The flux at this density isn't finite.
+  | bad_wave_speed(F64)  // The wave speed at this density isn't finite.
+  | too_many_units       // The total, the ledger or one step's flow wouldn't fit in an Int.
+  | step_too_short(F64)  // A stable step is too short to add to this time.
 
 Problem is Shown {
   fn text(self) -> Text {
     match self {
+      :no_cells => "there must be at least one cell"
+      :negative_amount(cell) => "cell {cell} has a negative amount"
       :bad_setting(setting) => "{setting.name} {setting.rule}"
+      :bad_time(time) => "time {time} isn't finite, or has already passed"
       :bad_flux(density) => "the flux at density {density} isn't finite"
       :bad_wave_speed(density) => "the wave speed at density {density} isn't finite"
+      :too_many_units => "there are too many units to count"
+      :step_too_short(time) => "at time {time}, a stable step is too short to move the clock"
     }
   }
 }
