@@ -6,6 +6,7 @@ import ./core/boundary as boundaries
 import ./core/cells { Cells }
 import ./core/clock
 import ./core/law as laws
+import ./core/limiter as limiters
 import ./core/problem
 import ./core/waves { Waves }
 
@@ -15,6 +16,7 @@ pub type Crossings = cells.Crossings
 pub type End = boundaries.End
 pub type Law = laws.Law
 pub type Ledger = cells.Ledger
+pub type Limiter = limiters.Limiter
 pub type Problem = problem.Problem
 pub type Setting = problem.Setting
 
@@ -24,6 +26,8 @@ pub data Options {
 
   // The part of a cell that the fastest wave may cross in one step, above 0 and at most 1.
   courant: F64 = 0.9,
+
+  limiter: Limiter = :monotonized_central,
 }
 
 fn Options.check(self) fails Problem {
@@ -77,7 +81,7 @@ pub fn Stepper.step_toward(edit self, target: F64) -> Step? fails Problem {
   to = clock.step_end(@time, target, current.fastest, reach) else fail :step_too_short(@time)
   step = Step { from: @time, to, fastest_wave: current.fastest }
 
-  var flows = current.flows(step.to - step.from)
+  var flows = current.flows(step.to - step.from, @options.limiter)
   @row.prevent_overdrafts(edit flows)
   if not @row.transfer(flows) { fail :too_many_units }
   @time = step.to

@@ -1,12 +1,38 @@
 // The waves at each face at one moment, and the flows that they make in a step.
+//
+// This is Sweby's flux-limited scheme on Godunov's flux. The jump in flux at a face is split into a
+// wave that goes right and one that goes left, and each adds a second-order correction whose slope
+// is limited by the same wave at the face upwind. A face's neighbors are all that it looks at, and
+// the law is never asked about a density outside the range that's present.
 
 import ./boundary { Boundary }
 import ./cells { Cells, Flow }
 import ./law { Law, checked_flux, checked_speed }
+import ./limiter { Limiter }
 import ./problem { Problem }
 import ./survey { State, Survey }
 
-pub type Waves { fluxes: List<F64>, is_ring: Bool, pub readonly fastest: F64 }
+// A jump in flux, and the cells that it crosses in one unit of time.
+type Wave { jump: F64 = 0.0, pace: F64 = 0.0 }
+
+// What the wave's slope adds to the flux in a step, before it's limited.
+fn Wave.correction(self, duration: F64) -> F64 { 0.5 * @jump * max(1.0 - @pace * duration, 0.0) }
+
+type Face { flux: F64 = 0.0, rightward: Wave = Wave {}, leftward: Wave = Wave {} }
+
+fn Face.between(left: State, right: State, surveyed: Survey, cell_width: F64) -> Face {
+  if left.density == right.density { return Face { flux: left.flux } }
+  flux = surveyed.flux_across(left, right)
+  units = (right.density - left.density).abs() * cell_width
+  Face {
+    flux,
+    rightward: Wave { jump: right.flux - flux, pace: (right.flux - flux).abs() / units },
+    leftward: Wave { jump: flux - left.flux, pace: (flux - left.flux).abs() / units },
+  }
+}
+
+// The faces have an extra one beyond each end, so face i of the row is at i + 1.
+pub type Waves { faces: List<Face>, is_ring: Bool, pub readonly fastest: F64 }
 
 pub fn density_of(row: Cells, cell: Int, cell_width: F64) -> F64 {
   row.fractional_amount(cell) / cell_width
@@ -30,20 +56,51 @@ pub fn Waves.new(row: Cells, cell_width: F64, law: Law, boundary: Boundary) -> W
 
   fastest = max(fastest, survey.fastest_between(law, low, high))
   surveyed = Survey(law, low, high)
-  var fluxes = List<F64>()
+  var faces = List.filled(size + 3, Face {})
   var left = State { density: before, flux: checked_flux(law, before) }
-  for density in densities[1..] {
-    right = State { density, flux: checked_flux(law, density) }
-    fluxes.push(surveyed.flux_across(left, right))
+  for face in 1..size + 2 {
+    right = State { density: densities[face], flux: checked_flux(law, densities[face]) }
+    faces[face] = Face.between(left, right, surveyed, cell_width)
+    fastest = max(fastest, jump_speed(left, right, cell_width, high))
     left = right
   }
 
-  Waves { fluxes, is_ring: row.is_ring, fastest }
+  if row.is_ring {
+    faces[0] = faces[size]
+    faces[size + 2] = faces[2]
+  }
+
+  Waves { faces, is_ring: row.is_ring, fastest }
 }
 
-// What crosses each face in a step of this duration.
-pub fn Waves.flows(self, duration: F64) -> List<Flow> fails Problem {
-  var flows = @fluxes.map(flux => cells.to_flow(flux * duration) else fail Problem.too_many_units)
+// How fast a jump moves, going by the flux alone. That's never above the true fastest wave, but it
+// shortens the step if the law understates its speed or the survey misses a narrow peak. Rounding
+// in the flux mustn't pass for speed, so a jump of under half a unit doesn't count, and the others
+// are taken to be larger by a billionth of the highest density.
+fn jump_speed(left: State, right: State, cell_width: F64, highest: F64) -> F64 {
+  rise = (right.density - left.density).abs()
+  if rise * cell_width < 0.5 { return 0.0 }
+  (right.flux - left.flux).abs() / (rise + 1e-9 * highest)
+}
+
+// The mean flux across a face during a step.
+fn Waves.flux(self, face: Int, duration: F64, limiter: Limiter) -> F64 {
+  left = @faces[face]
+  here = @faces[face + 1]
+  right = @faces[face + 2]
+  here.flux
+    + limiter.limit(left.rightward.correction(duration), here.rightward.correction(duration))
+    - limiter.limit(right.leftward.correction(duration), here.leftward.correction(duration))
+}
+
+// What crosses each face in a step.
+pub fn Waves.flows(self, duration: F64, limiter: Limiter) -> List<Flow> fails Problem {
+  var flows = List<Flow>.filled(@faces.size - 2, 0)
+  for face in 0..flows.size {
+    units = @flux(face, duration, limiter) * duration
+    flows[face] = cells.to_flow(units) else fail :too_many_units
+  }
+
   if @is_ring { flows[flows.size - 1] = flows[0] }
   flows
 }
