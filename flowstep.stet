@@ -7,6 +7,7 @@ import ./core/cells { Cells }
 import ./core/clock
 import ./core/law as laws
 import ./core/limiter as limiters
+import ./core/options as settings
 import ./core/problem
 import ./core/waves { Waves }
 
@@ -17,23 +18,9 @@ pub type End = boundaries.End
 pub type Law = laws.Law
 pub type Ledger = cells.Ledger
 pub type Limiter = limiters.Limiter
+pub type Options = settings.Options
 pub type Problem = problem.Problem
 pub type Setting = problem.Setting
-
-pub data Options {
-  // A cell's density is its amount divided by this.
-  cell_width: F64 = 1.0,
-
-  // The part of a cell that the fastest wave may cross in one step, above 0 and at most 1.
-  courant: F64 = 0.9,
-
-  limiter: Limiter = :monotonized_central,
-}
-
-fn Options.check(self) fails Problem {
-  if not (@cell_width.is_finite() and @cell_width > 0.0) { fail :bad_setting(:cell_width) }
-  if not (0.0 < @courant <= 1.0) { fail :bad_setting(:courant) }
-}
 
 // A step that was taken, and the wave speed that limited it.
 pub data Step { from: F64, to: F64, fastest_wave: F64 }
@@ -76,12 +63,12 @@ pub fn Stepper.step_toward(edit self, target: F64) -> Step? fails Problem {
   check_time(target, @time)
   if target == @time { return none }
 
-  current = Waves(@row, @options.cell_width, @law, @boundary)
+  current = Waves(@row, @law, @boundary, @options)
   reach = @options.courant * @options.cell_width
   to = clock.step_end(@time, target, current.fastest, reach) else fail :step_too_short(@time)
   step = Step { from: @time, to, fastest_wave: current.fastest }
 
-  var flows = current.flows(step.to - step.from, @options.limiter)
+  var flows = current.flows(step.to - step.from)
   @row.prevent_overdrafts(edit flows)
   if not @row.transfer(flows) { fail :too_many_units }
   @time = step.to

@@ -1,6 +1,13 @@
 // How much of a slope to trust, from the most smearing to the most steepening.
 pub type Limiter = first_order | minmod | van_leer | monotonized_central | superbee
 
+// The sharpest limiter that's safe by default. Where the flux inflects, a shock can have a fan
+// attached, and any limiter sharper than minmod may steepen that into a shock of the wrong height,
+// however fine the cells are (Kurganov, Petrova and Popov, 2007).
+pub fn Limiter.suited_to(flux_inflects: Bool) -> Limiter {
+  if flux_inflects { :minmod } else { :monotonized_central }
+}
+
 // Limits the slope at a face by the one upwind of it. The result is 0 at a peak or a dip, and is
 // never more than twice either slope, which is what keeps wiggles from growing beside a front.
 pub fn Limiter.limit(self, upwind: F64, here: F64) -> F64 {

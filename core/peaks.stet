@@ -11,23 +11,27 @@ const narrowing_rounds = 48
 
 const golden_fraction = 0.6180339887498949
 
-pub data Peak { at: F64, height: F64 }
+pub data Point { at: F64, height: F64 }
+
+// Calls `f` at evenly spaced places from `low` to `high`.
+pub fn sample(low: F64, high: F64, f: fn(F64) -> F64 fails Problem) -> List<Point> fails Problem {
+  List.filled_by(parts + 1, part => {
+    at = if part == parts { high } else { low + (high - low) * (F64(part) / F64(parts)) }
+    Point { at, height: f(at) }
+  })
+}
 
 // Returns the local maxima from `low` to `high`, including any at the ends. It never calls `f`
 // outside that range, where a law may not be defined.
-pub fn find(low: F64, high: F64, f: fn(F64) -> F64 fails Problem) -> List<Peak> fails Problem {
-  if low == high { return [Peak { at: low, height: f(low) }] }
-  samples = List.filled_by(parts + 1, part => {
-    at = if part == parts { high } else { low + (high - low) * (F64(part) / F64(parts)) }
-    Peak { at, height: f(at) }
-  })
-
-  var peaks = List<Peak>()
-  for part, sample in samples {
+pub fn find(low: F64, high: F64, f: fn(F64) -> F64 fails Problem) -> List<Point> fails Problem {
+  if low == high { return [Point { at: low, height: f(low) }] }
+  samples = sample(low, high, f)
+  var peaks = List<Point>()
+  for part, here in samples {
     before = samples[max(part - 1, 0)]
     after = samples[min(part + 1, parts)]
-    if (part == 0 or sample.height > before.height) and sample.height >= after.height {
-      peaks.push(higher(sample, narrow(before.at, after.at, f)))
+    if (part == 0 or here.height > before.height) and here.height >= after.height {
+      peaks.push(higher(here, narrow(before.at, after.at, f)))
     }
   }
 
@@ -36,7 +40,7 @@ pub fn find(low: F64, high: F64, f: fn(F64) -> F64 fails Problem) -> List<Peak> 
 
 // A golden-section search. A tie goes to the lower density, since laws tend to be flat above some
 // greatest one.
-fn narrow(low: F64, high: F64, f: fn(F64) -> F64 fails Problem) -> Peak fails Problem {
+fn narrow(low: F64, high: F64, f: fn(F64) -> F64 fails Problem) -> Point fails Problem {
   var from = low, to = high
   var lower = probe(to, from, f), upper = probe(from, to, f)
   for _ in 0..narrowing_rounds {
@@ -54,11 +58,11 @@ fn narrow(low: F64, high: F64, f: fn(F64) -> F64 fails Problem) -> Peak fails Pr
   higher(lower, upper)
 }
 
-fn probe(from: F64, toward: F64, f: fn(F64) -> F64 fails Problem) -> Peak fails Problem {
+fn probe(from: F64, toward: F64, f: fn(F64) -> F64 fails Problem) -> Point fails Problem {
   at = from + (toward - from) * golden_fraction
-  Peak { at, height: f(at) }
+  Point { at, height: f(at) }
 }
 
-fn higher(a: Peak, b: Peak) -> Peak {
+fn higher(a: Point, b: Point) -> Point {
   if a.height >= b.height { a } else { b }
 }

@@ -8,10 +8,10 @@ test "every hump is found" {
 }
 
 test "a slope peaks at its end, and a level at its start" {
-  expect find(1.0, 3.0, x => x) == [Peak { at: 3.0, height: 3.0 }]
-  expect find(1.0, 3.0, x => -x) == [Peak { at: 1.0, height: -1.0 }]
-  expect find(1.0, 3.0, _ => 7.0) == [Peak { at: 1.0, height: 7.0 }]
-  expect find(2.0, 2.0, x => x) == [Peak { at: 2.0, height: 2.0 }]
+  expect find(1.0, 3.0, x => x) == [Point { at: 3.0, height: 3.0 }]
+  expect find(1.0, 3.0, x => -x) == [Point { at: 1.0, height: -1.0 }]
+  expect find(1.0, 3.0, _ => 7.0) == [Point { at: 1.0, height: 7.0 }]
+  expect find(2.0, 2.0, x => x) == [Point { at: 2.0, height: 2.0 }]
 }
 
 test "a corner is found, even beside an end" {

@@ -1,18 +1,28 @@
 // What a law does over the range of densities that's present.
 
 import ./law { Law, checked_flux, checked_speed }
-import ./peaks { Peak }
+import ./peaks { Point }
 import ./problem { Problem }
 
 pub data State { density: F64, flux: F64 }
 
-// The crests and troughs are those of the flux.
-pub type Survey { crests: List<Peak>, troughs: List<Peak> }
+// The crests and troughs are those of the flux, which inflects if it curves both up and down.
+pub type Survey { crests: List<Point>, troughs: List<Point>, pub readonly inflects: Bool }
 
 pub fn Survey.new(law: Law, low: F64, high: F64) -> Survey fails Problem {
   crests = peaks.find(low, high, density => checked_flux(law, density))
   depths = peaks.find(low, high, density => -checked_flux(law, density))
-  Survey { crests, troughs: depths.map(depth => Peak { at: depth.at, height: -depth.height }) }
+  troughs = depths.map(depth => Point { at: depth.at, height: -depth.height })
+  samples = peaks.sample(low, high, density => checked_flux(law, density))
+  Survey { crests, troughs, inflects: curves_both_ways(samples.map(sample => sample.height)) }
+}
+
+fn curves_both_ways(fluxes: [F64]) -> Bool {
+  var largest = 0.0
+  for flux in fluxes { largest = max(largest, flux.abs()) }
+  rounding = 1e-12 * largest
+  bends = List.filled_by(fluxes.size - 2, i => fluxes[i] - 2.0 * fluxes[i + 1] + fluxes[i + 2])
+  bends.any(bend => bend > rounding) and bends.any(bend => bend < -rounding)
 }
 
 // Godunov's flux, which is the exact flow across a jump between two states. It's the least flux on

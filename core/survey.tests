@@ -25,3 +25,13 @@ test "the fastest wave can lie between two slower densities" {
   expect (fastest_between(law, 1.0 / 3.0, 1.0) - 1.0 / 3.0).abs() < 1e-12
   expect fastest_between(law, 0.0, 1.0) == 1.0
 }
+
+test "only a flux that curves both ways inflects" {
+  expect not Survey(Law.drift(0.3), 0.1, 7.0).inflects
+  expect not Survey(Law.traffic(each(1.0, -1.0), 10.0), 0.0, 10.0).inflects
+
+  // This one inflects at 2/3.
+  law = Law.sediment(1.0, 1.0, 2.0)
+  expect Survey(law, 0.5, 0.8).inflects
+  expect not Survey(law, 0.0, 0.6).inflects and not Survey(law, 0.7, 1.0).inflects
+}

@@ -9,6 +9,7 @@ import ./boundary { Boundary }
 import ./cells { Cells, Flow }
 import ./law { Law, checked_flux, checked_speed }
 import ./limiter { Limiter }
+import ./options { Options }
 import ./problem { Problem }
 import ./survey { State, Survey }
 
@@ -32,13 +33,15 @@ fn Face.between(left: State, right: State, surveyed: Survey, cell_width: F64) ->
 }
 
 // The faces have an extra one beyond each end, so face i of the row is at i + 1.
-pub type Waves { faces: List<Face>, is_ring: Bool, pub readonly fastest: F64 }
+pub type Waves { faces: List<Face>, is_ring: Bool, limiter: Limiter, pub readonly fastest: F64 }
 
 pub fn density_of(row: Cells, cell: Int, cell_width: F64) -> F64 {
   row.fractional_amount(cell) / cell_width
 }
 
-pub fn Waves.new(row: Cells, cell_width: F64, law: Law, boundary: Boundary) -> Waves fails Problem {
+pub fn Waves.new(row: Cells, law: Law, boundary: Boundary, options: Options) -> Waves
+    fails Problem {
+  cell_width = options.cell_width
   size = row.amounts.size
   (before, after) =
     boundary.outside(density_of(row, 0, cell_width), density_of(row, size - 1, cell_width))
@@ -70,7 +73,8 @@ pub fn Waves.new(row: Cells, cell_width: F64, law: Law, boundary: Boundary) -> W
     faces[size + 2] = faces[2]
   }
 
-  Waves { faces, is_ring: row.is_ring, fastest }
+  limiter = options.limiter else Limiter.suited_to(surveyed.inflects)
+  Waves { faces, is_ring: row.is_ring, limiter, fastest }
 }
 
 // How fast a jump moves, going by the flux alone. That's never above the true fastest wave, but it
@@ -84,20 +88,20 @@ fn jump_speed(left: State, right: State, cell_width: F64, highest: F64) -> F64 {
 }
 
 // The mean flux across a face during a step.
-fn Waves.flux(self, face: Int, duration: F64, limiter: Limiter) -> F64 {
+fn Waves.flux(self, face: Int, duration: F64) -> F64 {
   left = @faces[face]
   here = @faces[face + 1]
   right = @faces[face + 2]
   here.flux
-    + limiter.limit(left.rightward.correction(duration), here.rightward.correction(duration))
-    - limiter.limit(right.leftward.correction(duration), here.leftward.correction(duration))
+    + @limiter.limit(left.rightward.correction(duration), here.rightward.correction(duration))
+    - @limiter.limit(right.leftward.correction(duration), here.leftward.correction(duration))
 }
 
 // What crosses each face in a step.
-pub fn Waves.flows(self, duration: F64, limiter: Limiter) -> List<Flow> fails Problem {
+pub fn Waves.flows(self, duration: F64) -> List<Flow> fails Problem {
   var flows = List<Flow>.filled(@faces.size - 2, 0)
   for face in 0..flows.size {
-    units = @flux(face, duration, limiter) * duration
+    units = @flux(face, duration) * duration
     flows[face] = cells.to_flow(units) else fail :too_many_units
   }
 

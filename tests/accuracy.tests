@@ -92,3 +92,29 @@ test "rounding in the flux isn't taken for a fast wave" {
   var pipe = Stepper(jump(0, full, 60), Law { ..Law.drift(1.0), flux: rounded_flux }, open)
   while pipe.step_toward(200.0) is some(step) { expect step.fastest_wave == 1.0 }
 }
+
+// Buckley and Leverett's law for water that displaces oil. Its wave speed is 0 at both extremes.
+fn water_flux(density: F64) -> F64 {
+  share = density / F64(full)
+  F64(full) * share * share / mobility(share)
+}
+
+fn water_wave_speed(density: F64) -> F64 {
+  share = density / F64(full)
+  share * (1.0 - share) / mobility(share).powi(2)
+}
+
+fn mobility(share: F64) -> F64 { share * share + 0.5 * (1.0 - share) * (1.0 - share) }
+
+test "a shock with a fan attached has the right height and place" {
+  law = Law { flux: water_flux, wave_speed: water_wave_speed }
+  rock = after(List.filled(300, 0), law, :ends(:reservoir(F64(full)), :open), 200.0, Options {})
+
+  // The shock rises to 1 / sqrt(3), and has reached 200 * (1 + sqrt(3)) / 2, which is 273.2.
+  expect rock[270] > 560_000 and rock[276] < 1000
+
+  // In the fan, each density has gone as far as its wave speed takes it.
+  for cell in 20..265 by 5 {
+    expect (200.0 * water_wave_speed(F64(rock[cell])) - (F64(cell) + 0.5)).abs() < 4.0
+  }
+}

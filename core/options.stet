@@ -1,0 +1,19 @@
+import ./limiter { Limiter }
+import ./problem { Problem }
+
+pub data Options {
+  // A cell's density is its amount divided by this.
+  cell_width: F64 = 1.0,
+
+  // The part of a cell that the fastest wave may cross in one step, above 0 and at most 1.
+  courant: F64 = 0.9,
+
+  // By default it's monotonized central, or minmod while the flux curves both ways over the
+  // densities that are present.
+  limiter: Limiter? = none,
+}
+
+pub fn Options.check(self) fails Problem {
+  if not (@cell_width.is_finite() and @cell_width > 0.0) { fail :bad_setting(:cell_width) }
+  if not (0.0 < @courant <= 1.0) { fail :bad_setting(:courant) }
+}
