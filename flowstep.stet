@@ -4,11 +4,11 @@ pub module
 
 import ./core/boundary as boundaries
 import ./core/cells { Cells }
-import ./core/clock
 import ./core/law as laws
 import ./core/limiter as limiters
 import ./core/options as settings
 import ./core/problem
+import ./core/stability
 import ./core/waves { Waves }
 
 pub type Boundary = boundaries.Boundary
@@ -21,9 +21,7 @@ pub type Limiter = limiters.Limiter
 pub type Options = settings.Options
 pub type Problem = problem.Problem
 pub type Setting = problem.Setting
-
-// A step that was taken, and the wave speed that limited it.
-pub data Step { from: F64, to: F64, fastest_wave: F64 }
+pub type Step = stability.Step
 
 // A row of cells, from left to right, whose time starts at 0.
 pub type Stepper {
@@ -64,10 +62,7 @@ pub fn Stepper.step_toward(edit self, target: F64) -> Step? fails Problem {
   if target == @time { return none }
 
   current = Waves(@row, @law, @boundary, @options)
-  reach = @options.courant * @options.cell_width
-  to = clock.step_end(@time, target, current.fastest, reach) else fail :step_too_short(@time)
-  step = Step { from: @time, to, fastest_wave: current.fastest }
-
+  step = stability.longest_step(current, @law, @options, @time, target)
   var flows = current.flows(step.to - step.from)
   @row.prevent_overdrafts(edit flows)
   if not @row.transfer(flows) { fail :too_many_units }

@@ -5,6 +5,8 @@ import ./problem { Problem }
 pub type End =
   | open  // Beyond the end, the density is the same as in the last cell, so waves just leave.
   | reservoir(F64)  // Beyond the end, the density is held at this value.
+  | closed  // Nothing crosses.
+  | feed(F64)  // This many units come in per unit of time. A negative rate draws out what it can.
 
 pub type Boundary =
   | ring            // The last cell is next to the first.
@@ -21,6 +23,8 @@ fn End.check(self) fails Problem {
   if self is :reservoir(density) and not (density.is_finite() and density >= 0.0) {
     fail :bad_setting(:reservoir)
   }
+
+  if self is :feed(rate) and not rate.is_finite() { fail :bad_setting(:feed) }
 }
 
 // The densities just outside the row, given those of its first and last cells.
@@ -33,7 +37,16 @@ pub fn Boundary.outside(self, first: F64, last: F64) -> (F64, F64) {
 
 fn End.outside(self, inside: F64) -> F64 {
   match self {
-    :open => inside
+    :open | :closed | :feed(_) => inside
     :reservoir(density) => density
+  }
+}
+
+// The rate at which units come in, if the end sets it and the law doesn't.
+pub fn End.forced_inflow(self) -> F64? {
+  match self {
+    :open | :reservoir(_) => none
+    :closed => 0.0
+    :feed(rate) => rate
   }
 }

@@ -4,6 +4,7 @@ pub table Setting | rule: Str {
   cell_width      | "must be finite and above 0"
   courant         | "must be above 0 and at most 1"
   reservoir       | "must have a finite density of at least 0"
+  feed            | "must have a finite rate"
   speed           | "must be finite"
   max_density     | "must be finite and above 0"
   exponent        | "must be finite and at least 1"

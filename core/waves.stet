@@ -32,8 +32,22 @@ fn Face.between(left: State, right: State, surveyed: Survey, cell_width: F64) ->
   }
 }
 
-// The faces have an extra one beyond each end, so face i of the row is at i + 1.
-pub type Waves { faces: List<Face>, is_ring: Bool, limiter: Limiter, pub readonly fastest: F64 }
+// A cell beside an end that sets its own flow.
+type ForcedCell { index: Int, density: F64 }
+
+pub type Waves {
+  // There's an extra face beyond each end, so face i of the row is at i + 1.
+  faces: List<Face>,
+  forced_cells: List<ForcedCell>,
+  is_ring: Bool,
+  limiter: Limiter,
+  cell_width: F64,
+
+  // The range of the densities, and the fastest wave in it.
+  pub readonly low: F64,
+  pub readonly high: F64,
+  pub readonly fastest: F64,
+}
 
 pub fn density_of(row: Cells, cell: Int, cell_width: F64) -> F64 {
   row.fractional_amount(cell) / cell_width
@@ -73,8 +87,21 @@ pub fn Waves.new(row: Cells, law: Law, boundary: Boundary, options: Options) -> 
     faces[size + 2] = faces[2]
   }
 
+  var forced_cells = List<ForcedCell>()
+  if boundary is :ends(left_end, right_end) {
+    if left_end.forced_inflow() is some(rate) {
+      faces[1] = Face { flux: rate }
+      forced_cells.push(ForcedCell { index: 0, density: densities[1] })
+    }
+
+    if right_end.forced_inflow() is some(rate) {
+      faces[size + 1] = Face { flux: -rate }
+      forced_cells.push(ForcedCell { index: size - 1, density: densities[size] })
+    }
+  }
+
   limiter = options.limiter else Limiter.suited_to(surveyed.inflects)
-  Waves { faces, is_ring: row.is_ring, limiter, fastest }
+  Waves { faces, forced_cells, is_ring: row.is_ring, limiter, cell_width, low, high, fastest }
 }
 
 // How fast a jump moves, going by the flux alone. That's never above the true fastest wave, but it
@@ -95,6 +122,20 @@ fn Waves.flux(self, face: Int, duration: F64) -> F64 {
   here.flux
     + @limiter.limit(left.rightward.correction(duration), here.rightward.correction(duration))
     - @limiter.limit(right.leftward.correction(duration), here.leftward.correction(duration))
+}
+
+// The lowest and highest densities that a step would reach. Only a forced cell can leave the
+// present range, as when cars pile up against a closed end.
+pub fn Waves.range_after(self, duration: F64) -> (F64, F64) {
+  var low = @low, high = @high
+  for cell in @forced_cells {
+    gain = (@flux(cell.index, duration) - @flux(cell.index + 1, duration)) * duration
+    density = max(cell.density + gain / @cell_width, 0.0)
+    low = min(low, density)
+    high = max(high, density)
+  }
+
+  (low, high)
 }
 
 // What crosses each face in a step.
