@@ -55,6 +55,14 @@ pub fn Stepper.ledger(self) -> Ledger { @row.ledger }
 
 pub fn Stepper.starting_total(self) -> Int { @row.starting_total }
 
+// Changes what happens at the ends from now on, as when a light turns green. No fraction is lost.
+pub fn Stepper.set_ends(edit self, left: End, right: End) fails Problem {
+  if @row.is_ring { fail :ring_has_no_ends }
+  boundary = Boundary.ends(left, right)
+  boundary.check()
+  @boundary = boundary
+}
+
 // Takes the longest stable step that doesn't pass `target`, or returns none if that's the time
 // already. A failure changes nothing.
 pub fn Stepper.step_toward(edit self, target: F64) -> Step? fails Problem {

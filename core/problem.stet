@@ -14,6 +14,7 @@ pub type Problem =
   | no_cells
   | negative_amount(Int)  // This is the cell's index.
   | bad_setting(Setting)
+  | ring_has_no_ends
   | bad_time(F64)        // This time isn't finite, or has already passed.
   | bad_flux(F64)        // The flux at this density isn't finite.
   | bad_wave_speed(F64)  // The wave speed at this density isn't finite.
@@ -26,6 +27,7 @@ Problem is Shown {
       :no_cells => "there must be at least one cell"
       :negative_amount(cell) => "cell {cell} has a negative amount"
       :bad_setting(setting) => "{setting.name} {setting.rule}"
+      :ring_has_no_ends => "a ring has no ends to set"
       :bad_time(time) => "time {time} isn't finite, or has already passed"
       :bad_flux(density) => "the flux at density {density} isn't finite"
       :bad_wave_speed(density) => "the wave speed at density {density} isn't finite"

@@ -91,3 +91,35 @@ test "sediment settles into a bed that's never overpacked" {
 
   expect column.amounts()[..14].sum() == 0 and column.amounts()[15..].all(grains => grains >= 595)
 }
+
+test "a queue leaves at capacity while the light is green, and not while it's red" {
+  var road = Stepper(List.filled(30, 100), Law.traffic(1.0, 100.0), tank)
+  road.advance_to(5.0)
+  road.set_ends(:closed, :reservoir(0.0))
+  road.advance_to(15.0)
+  road.set_ends(:closed, :closed)
+  road.advance_to(40.0)
+  expect road.ledger() == Ledger { right: Crossings { outflow: 250 } }
+}
+
+test "fractions outlast a change of ends" {
+  var pipe = Stepper([0], Law.drift(0.0), tank)
+  for _ in 0..8 {
+    pipe.set_ends(:feed(0.25), :closed)
+    pipe.advance_to(pipe.time + 1.0)
+    pipe.set_ends(:closed, :closed)
+    pipe.advance_to(pipe.time + 1.0)
+  }
+
+  expect pipe.amounts() == [2]
+}
+
+test "a bad end is refused, and so is any end for a ring" {
+  var pipe = Stepper([3], Law.drift(1.0), tank)
+  expect pipe.set_ends(:reservoir(-1.0), :open) fails :bad_setting(:reservoir)
+  pipe.advance_to(9.0)
+  expect pipe.amounts() == [3]
+
+  var ring = Stepper([3], Law.drift(1.0), :ring)
+  expect ring.set_ends(:open, :open) fails :ring_has_no_ends
+}
