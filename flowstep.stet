@@ -23,6 +23,37 @@ pub type Problem = problem.Problem
 pub type Setting = problem.Setting
 pub type Step = stability.Step
 
+// The cells at one time, with the ledger and the count of steps from the start up to then.
+pub data Snapshot { time: F64, amounts: List<Int>, ledger: Ledger, steps: Int }
+
+// The ledger is for the whole run, so it's the same as the last snapshot's.
+pub data Solution { snapshots: List<Snapshot>, ledger: Ledger }
+
+// Starts from `amounts` at time 0, and returns a snapshot at each of `times`, which must be in
+// order.
+pub fn solve(
+  amounts: [Int],
+  take law: Law,
+  boundary: Boundary,
+  times: [F64],
+  options: Options = Options {},
+) -> Solution fails Problem {
+  var stepper = Stepper(amounts, law, boundary, options)
+
+  // A bad time is refused now, and not after a long run up to it.
+  for at, time in times {
+    check_time(time, if at == 0 { 0.0 } else { times[at - 1] })
+  }
+
+  var snapshots = List<Snapshot>()
+  for time in times {
+    stepper.advance_to(time)
+    snapshots.push(stepper.snapshot())
+  }
+
+  Solution { snapshots, ledger: stepper.ledger() }
+}
+
 // A row of cells, from left to right, whose time starts at 0.
 pub type Stepper {
   row: Cells,
@@ -54,6 +85,10 @@ pub fn Stepper.amounts(self) -> [Int] { @row.amounts }
 pub fn Stepper.ledger(self) -> Ledger { @row.ledger }
 
 pub fn Stepper.starting_total(self) -> Int { @row.starting_total }
+
+pub fn Stepper.snapshot(self) -> Snapshot {
+  Snapshot { time: @time, amounts: @row.amounts, ledger: @row.ledger, steps: @steps }
+}
 
 // Changes what happens at the ends from now on, as when a light turns green. No fraction is lost.
 pub fn Stepper.set_ends(edit self, left: End, right: End) fails Problem {
