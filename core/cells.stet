@@ -6,7 +6,10 @@
 // Flows are measured in grains, which are fractions of a unit.
 pub const grains_per_unit = 1 << 52
 
-const half_unit = 1 << 51
+// This is half a unit and about a millionth. Round inputs often make a flow of exactly one half,
+// and if that were the threshold, noise in the last bit would round it up at one face and down at
+// the next, and put a one-unit blip in a level stretch.
+const rounding_offset = (1 << 51) + 0x9e37_79b9
 
 // The grains that cross a face in one step.
 pub type Flow = i128 where -(1 << 116) <= it <= 1 << 116
@@ -19,7 +22,7 @@ pub fn to_flow(units: F64) -> Flow? {
 }
 
 // The grains by which the flow across a face is ahead of the whole units that have crossed it.
-type Carry = Int where -half_unit <= it < half_unit
+type Carry = Int where -rounding_offset <= it < grains_per_unit - rounding_offset
 
 pub type Count = Int where it >= 0
 
@@ -164,9 +167,9 @@ fn Cells.limit_leftward(self, edit flows: [Flow]) {
 
 // The whole units that cross a face, which are the nearest to what's due.
 fn whole_units(carry: Carry, flow: Flow) -> i128 {
-  claim -half_unit <= carry + flow - result * grains_per_unit < half_unit
+  claim 0 <= carry + flow + rounding_offset - result * grains_per_unit < grains_per_unit
 
-  (flow + carry + half_unit) >> 52
+  (flow + carry + rounding_offset) >> 52
 }
 
 spec fn Cells.has_room_for(self, flows: [Flow]) -> Bool {
