@@ -26,6 +26,15 @@ pub type Step = stability.Step
 // The cells at one time, with the ledger and the count of steps from the start up to then.
 pub data Snapshot { time: F64, amounts: List<Int>, ledger: Ledger, steps: Int }
 
+// No cell is negative, and the total is the starting total plus inflow minus outflow.
+pub spec fn Snapshot.accounts_for(self, cell_count: Int, starting_total: Int) -> Bool {
+  inflow = @ledger.left.inflow + @ledger.right.inflow
+  outflow = @ledger.left.outflow + @ledger.right.outflow
+  @amounts.size == cell_count
+    and @amounts.sum() == starting_total + inflow - outflow
+    and every amount in @amounts { amount >= 0 }
+}
+
 // The ledger is for the whole run, so it's the same as the last snapshot's.
 pub data Solution { snapshots: List<Snapshot>, ledger: Ledger }
 
@@ -38,6 +47,14 @@ pub fn solve(
   times: [F64],
   options: Options = Options {},
 ) -> Solution fails Problem {
+  claim if succeeds {
+    result.snapshots.size == times.size and every at, snapshot in result.snapshots {
+      snapshot.time == times[at] and snapshot.accounts_for(amounts.size, amounts.sum())
+    }
+  }
+
+  claim if succeeds and result.snapshots.last() is some(last) { result.ledger == last.ledger }
+
   var stepper = Stepper(amounts, law, boundary, options)
 
   // A bad time is refused now, and not after a long run up to it.
@@ -63,6 +80,10 @@ pub type Stepper {
   pub readonly time: F64 = 0.0,
   pub readonly steps: Int = 0,
 }
+  claim every method {
+    @starting_total() == (old self).starting_total()
+      and @amounts().size == (old self).amounts().size
+  }
 
 pub fn Stepper.new(
   amounts: [Int],
@@ -70,6 +91,13 @@ pub fn Stepper.new(
   boundary: Boundary,
   options: Options = Options {},
 ) -> Stepper fails Problem {
+  claim if succeeds {
+    result.amounts() == amounts
+      and result.starting_total() == amounts.sum()
+      and result.ledger() == Ledger {}
+      and result.time == 0.0
+  }
+
   if amounts.is_empty() { fail :no_cells }
   if amounts.find_where(amount => amount < 0) is some(cell) { fail :negative_amount(cell) }
   boundary.check()
@@ -79,7 +107,12 @@ pub fn Stepper.new(
 }
 
 // The whole units in each cell now.
-pub fn Stepper.amounts(self) -> [Int] { @row.amounts }
+pub fn Stepper.amounts(self) -> [Int] {
+  claim result.sum() == @starting_total() + @ledger().inflow() - @ledger().outflow()
+  claim every amount in result { amount >= 0 }
+
+  @row.amounts
+}
 
 // The whole units that have crossed each end since the start.
 pub fn Stepper.ledger(self) -> Ledger { @row.ledger }
@@ -87,6 +120,8 @@ pub fn Stepper.ledger(self) -> Ledger { @row.ledger }
 pub fn Stepper.starting_total(self) -> Int { @row.starting_total }
 
 pub fn Stepper.snapshot(self) -> Snapshot {
+  claim result.accounts_for(@amounts().size, @starting_total())
+
   Snapshot { time: @time, amounts: @row.amounts, ledger: @row.ledger, steps: @steps }
 }
 
@@ -101,6 +136,18 @@ pub fn Stepper.set_ends(edit self, left: End, right: End) fails Problem {
 // Takes the longest stable step that doesn't pass `target`, or returns none if that's the time
 // already. A failure changes nothing.
 pub fn Stepper.step_toward(edit self, target: F64) -> Step? fails Problem {
+  claim if fails or result is none { identical(self, old self) }
+  claim if succeeds and result is none { @time == target }
+  claim if succeeds and result is some(step) {
+    step.from == old @time and step.from < step.to <= target and step.to == @time
+  }
+
+  // The fastest wave crosses no more than the allowed part of a cell, and no cell's is faster.
+  claim if succeeds and result is some(step) {
+    (step.to - step.from) * step.fastest_wave <= @options.courant * @options.cell_width
+      and waves.is_speed_limit(step.fastest_wave, old @row, @law, @options.cell_width)
+  }
+
   check_time(target, @time)
   if target == @time { return none }
 
@@ -116,6 +163,8 @@ pub fn Stepper.step_toward(edit self, target: F64) -> Step? fails Problem {
 
 // Steps until the time is exactly `target`. After a failure, the steps before it stay taken.
 pub fn Stepper.advance_to(edit self, target: F64) fails Problem {
+  claim if succeeds { @time == target }
+
   while @step_toward(target) is not none {}
 }
 

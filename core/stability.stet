@@ -12,6 +12,13 @@ pub data Step { from: F64, to: F64, fastest_wave: F64 }
 
 pub fn longest_step(current: Waves, law: Law, settings: Options, from: F64, target: F64) -> Step
     fails Problem {
+  claim if succeeds {
+    result.from == from
+      and from < result.to <= target
+      and result.fastest_wave >= current.fastest
+      and (result.to - from) * result.fastest_wave <= settings.courant * settings.cell_width
+  }
+
   reach = settings.courant * settings.cell_width
   var to = clock.step_end(from, target, current.fastest, reach) else fail :step_too_short(from)
   loop {

@@ -49,36 +49,41 @@ pub type Waves {
   pub readonly fastest: F64,
 }
 
-pub fn density_of(row: Cells, cell: Int, cell_width: F64) -> F64 {
+fn density_of(row: Cells, cell: Int, cell_width: F64) -> F64 {
   row.fractional_amount(cell) / cell_width
+}
+
+// Whether no cell's wave is faster than `speed`.
+pub spec fn is_speed_limit(speed: F64, row: Cells, law: Law, cell_width: F64) -> Bool {
+  every cell in 0..row.amounts.size {
+    law.wave_speed(density_of(row, cell, cell_width)).abs() <= speed
+  }
 }
 
 pub fn Waves.new(row: Cells, law: Law, boundary: Boundary, options: Options) -> Waves
     fails Problem {
+  // Overflow can make the speed NaN, and then no step is taken.
+  claim if succeeds and result.fastest >= 0.0 {
+    is_speed_limit(result.fastest, row, law, options.cell_width)
+  }
+
   cell_width = options.cell_width
   size = row.amounts.size
-  (before, after) =
-    boundary.outside(density_of(row, 0, cell_width), density_of(row, size - 1, cell_width))
-
-  var densities = List.filled(size + 2, before)
-  for cell in 0..size { densities[cell + 1] = density_of(row, cell, cell_width) }
-  densities[size + 1] = after
-
-  var low = before, high = before, fastest = 0.0
+  densities = densities_with_ends(row, boundary, cell_width)
+  var low = densities[0], high = densities[0]
   for density in densities {
     low = min(low, density)
     high = max(high, density)
-    fastest = max(fastest, checked_speed(law, density))
   }
 
-  fastest = max(fastest, survey.fastest_between(law, low, high))
   surveyed = Survey(law, low, high)
   var faces = List.filled(size + 3, Face {})
-  var left = State { density: before, flux: checked_flux(law, before) }
+  var fastest_jump = 0.0
+  var left = State { density: densities[0], flux: checked_flux(law, densities[0]) }
   for face in 1..size + 2 {
     right = State { density: densities[face], flux: checked_flux(law, densities[face]) }
     faces[face] = Face.between(left, right, surveyed, cell_width)
-    fastest = max(fastest, jump_speed(left, right, cell_width, high))
+    fastest_jump = max(fastest_jump, jump_speed(left, right, cell_width, high))
     left = right
   }
 
@@ -100,8 +105,37 @@ pub fn Waves.new(row: Cells, law: Law, boundary: Boundary, options: Options) -> 
     }
   }
 
+  fastest_inside = max(survey.fastest_between(law, low, high), fastest_jump)
+  fastest = max(fastest_at(law, densities), fastest_inside)
   limiter = options.limiter else Limiter.suited_to(surveyed.inflects)
   Waves { faces, forced_cells, is_ring: row.is_ring, limiter, cell_width, low, high, fastest }
+}
+
+// The cells' densities, with one more beyond each end.
+fn densities_with_ends(row: Cells, boundary: Boundary, cell_width: F64) -> List<F64> {
+  claim result.size == row.amounts.size + 2
+  claim every cell in 0..row.amounts.size {
+    identical(result[cell + 1], density_of(row, cell, cell_width))
+  }
+
+  size = row.amounts.size
+  (before, after) =
+    boundary.outside(density_of(row, 0, cell_width), density_of(row, size - 1, cell_width))
+
+  var densities = List.filled(size + 2, before)
+  for cell in 0..size { densities[cell + 1] = density_of(row, cell, cell_width) }
+  densities[size + 1] = after
+  densities
+}
+
+fn fastest_at(law: Law, densities: [F64]) -> F64 fails Problem {
+  claim if succeeds {
+    every density in densities { law.wave_speed(density).abs() <= result }
+  }
+
+  var fastest = 0.0
+  for density in densities { fastest = max(fastest, checked_speed(law, density)) }
+  fastest
 }
 
 // How fast a jump moves, going by the flux alone. That's never above the true fastest wave, but it
