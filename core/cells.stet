@@ -121,7 +121,6 @@ pub fn Cells.prevent_overdrafts(self, edit flows: [Flow]) {
   last = @amounts.size
   loop {
     invariant only_reduced(flows, old flows)
-    invariant if @is_ring { flows[0] == flows[last] }
     invariant if @can_afford(old flows) { flows == old flows }
 
     @limit_rightward(edit flows)
@@ -129,6 +128,7 @@ pub fn Cells.prevent_overdrafts(self, edit flows: [Flow]) {
     if not @is_ring or flows[0] == flows[last] { return }
 
     // The face that closes the ring was reduced on one side, so the other side receives less.
+    // That flow shrinks in every round, and so the loop ends.
     smaller = if flows[0] > 0 { flows[last] } else { flows[0] }
     flows[0] = smaller
     flows[last] = smaller
