@@ -2,7 +2,7 @@
 
 ## Open questions about the spec
 - **Is a cell's density its whole units, or those and the fractions on their way?** We count the fractions. Otherwise a lone car would keep sending its full flow until a whole unit had built up, and small counts would drift. The two differ by less than one unit.
-- **Which waves are "current"?** We count every density between the lowest and the highest present, since a jump between two slow densities can hold a fast wave.
+- **Which waves are "current"?** We count every density between the lowest and the highest present, since a jump between two slow densities can hold a fast wave. A reservoir's density counts too, and so does any that a closed or fed end would bring about during the step.
 
 ## Rules that must always hold
 1. Nothing is created or lost: the total equals the starting total plus inflow minus outflow, exactly.
@@ -10,4 +10,16 @@
 3. No step is longer than the fastest current wave allows.
 4. Each snapshot is taken at exactly the time that I asked for.
 5. A flow of less than one unit a step still arrives, because its fractions are carried forward.
-6. A shock stays sharp, moves at the right speed and grows no wiggles.
+6. A shock stays sharp, moves at the right speed and grows no wiggles beyond a unit of rounding.
+
+## Other rules that a user would notice
+- Times must be finite, at least 0 and in order. They may repeat, and `solve` checks them all before it takes a step.
+- A requested time ends a step, so asking for more snapshots can change the later ones slightly.
+- There's no limit on the number of steps. With no waves at all, one step goes straight to the requested time.
+- The total, the whole inflow, the whole outflow and one step's flow across a face must each fit in an Int, or the step fails.
+- A unit crosses a face once half of it is due. A flow is measured to 2^-52 of a unit in each step.
+- A ring's ledger stays empty, and a ring can't be given ends.
+- If a cell can't meet the flows out of both its sides, the one to the left is met first. What a pump couldn't draw isn't owed later.
+- The sign of a wave speed is ignored. If the flux shows that a jump moves faster than the law says, the step goes by the flux.
+- A flux or wave speed that isn't finite at or between the present densities fails the step. The steps before it stay taken.
+- Under the built-in traffic and sediment laws, the flux is 0 above `max_density`, so an overfull cell drains only from its front.
