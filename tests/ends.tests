@@ -70,6 +70,7 @@ test "a road at capacity empties from a closed end" {
   road.advance_to(20.0)
   expect road.amounts()[..8].all(cars => cars == 0)
   expect road.amounts()[12..].all(cars => cars == 50) and road.ledger().outflow() == 500
+  expect road.steps == 22
 }
 
 test "a feed that forces a cell past what its law covers fails" {

@@ -1,67 +1,7 @@
 // Generated runs, which are checked after every step for the harms that must never happen.
 
-import flowstep { Boundary, End, Law, Limiter, Options, Stepper }
-
-type Percent = Int where 0 <= it <= 100
-type Shape = drift | traffic | sediment | ripples
-type Edge = open | closed | reservoir(Percent) | feed(i8)
-
-// With `scale`, a full cell holds from a hundred units to a hundred trillion.
-data Setup {
-  first: Percent,
-  rest: List<Percent>,
-  scale: Int where 0 <= it <= 12,
-  shape: Shape,
-  runs_left: Bool,
-  width: Int where 1 <= it <= 30,
-  courant: Int where 2 <= it <= 10,
-  limiter: Limiter?,
-}
-
-fn Setup.cell_width(self) -> F64 { F64(@width) / 10.0 }
-fn Setup.one_percent(self) -> Int { 10.pow(@scale) }
-fn Setup.density(self, percent: Int) -> F64 { F64(percent * @one_percent()) / @cell_width() }
-
-// A flow is a float, and the larger it is, the likelier that its last bit tips a count by one unit.
-fn Setup.slack(self) -> Int {
-  if @scale <= 2 { 0 } else { 1 }
-}
-
-// This has several crests and troughs, and flows both ways.
-fn ripple_flux(density: F64, speed: F64, full: F64) -> F64 {
-  speed * full / 15.0 * (15.0 * density / full).sin()
-}
-
-fn ripple_speed(density: F64, speed: F64, full: F64) -> F64 {
-  speed * (15.0 * density / full).cos()
-}
-
-fn Setup.law(self) -> Law {
-  speed = if @runs_left { -1.3 } else { 0.7 }
-  full = @density(100)
-  match @shape {
-    :drift => Law.drift(speed)
-    :traffic => Law.traffic(speed, full)
-    :sediment => Law.sediment(speed, full, 4.65)
-    :ripples => Law { flux: ripple_flux(_, speed, full), wave_speed: ripple_speed(_, speed, full) }
-  }
-}
-
-fn Setup.end(self, edge: Edge) -> End {
-  match edge {
-    :open => :open
-    :closed => :closed
-    :reservoir(percent) => :reservoir(@density(percent))
-    :feed(rate) => :feed(@density(rate) / 100.0)
-  }
-}
-
-fn Setup.start(self, boundary: Boundary) -> Stepper {
-  var amounts: List<Int> = [@first * @one_percent()]
-  for percent in @rest.first_items(20) { amounts.push(percent * @one_percent()) }
-  options = Options { cell_width: @cell_width(), courant: F64(@courant) / 10.0, limiter: @limiter }
-  Stepper(amounts, @law(), boundary, options)
-}
+import flowstep { Boundary, End, Law, Options, Stepper }
+import ./setups { Edge, Setup }
 
 fn highest(amounts: [Int]) -> Int { amounts.max() else panic("there's a cell") }
 fn lowest(amounts: [Int]) -> Int { amounts.min() else panic("there's a cell") }
@@ -90,22 +30,67 @@ test "with any ends, the books balance, no cell is negative and the time is met"
   expect time == target
 }
 
-test "no wave between the densities that are present outruns a step" (setup: Setup) {
-  var stepper = setup.start(:ring)
+// Checks a few steps against the wave at every density from the lowest to the highest that a
+// reservoir holds, or that a cell holds before the step or after it.
+fn expect_stable_steps(setup: Setup, boundary: Boundary) {
+  var stepper = setup.start(boundary)
   law = setup.law()
   for _ in 0..5 {
-    // A cell's fractions can put it up to a unit from its amount.
-    margin = min(stepper.steps, 1)
-    low = F64(lowest(stepper.amounts()) + margin) / setup.cell_width()
-    high = F64(highest(stepper.amounts()) - margin) / setup.cell_width()
+    before = sure_range(stepper)
     step = stepper.step_toward(10.0) else return
-    if low > high { return }
+    after = sure_range(stepper)
+    var low = F64(min(before.0, after.0)) / setup.cell_width()
+    var high = F64(max(before.1, after.1)) / setup.cell_width()
+    for density in reservoirs(boundary) {
+      low = min(low, density)
+      high = max(high, density)
+    }
+
+    if low > high { continue }
     for part in 0..=300 {
       speed = law.wave_speed(low + (high - low) * F64(part) / 300.0).abs()
       cells_crossed = speed * (step.to - step.from) / setup.cell_width()
       expect cells_crossed <= F64(setup.courant) / 10.0 + 1e-9
     }
   }
+}
+
+// The amounts that the cells are sure to span. Fractions can put a cell a unit from its amount.
+fn sure_range(stepper: Stepper) -> (Int, Int) {
+  margin = min(stepper.steps, 1)
+  (lowest(stepper.amounts()) + margin, highest(stepper.amounts()) - margin)
+}
+
+fn reservoirs(boundary: Boundary) -> List<F64> {
+  :ends(left, right) = boundary else return []
+  [left, right].filter_map(end => if end is :reservoir(density) { density } else { none })
+}
+
+test "no wave between the densities that are present outruns a step" (setup: Setup) {
+  expect_stable_steps(setup, :ring)
+}
+
+test "no wave that an end holds or starts outruns a step" (setup: Setup, left: Edge, right: Edge) {
+  expect_stable_steps(setup, :ends(setup.end(left), setup.end(right)))
+}
+
+// A drawn row nearly always has a fast wave of its own, which hides any that an end starts.
+test "an end sets the step when the row itself is level and slow" {
+  (shape, level) =
+    each((setups.Shape.traffic, 50), (:sediment, 18), (:sediment, 45), (:ripples, 31))
+  setup = Setup {
+    first: level,
+    rest: List.filled(each(0, 3), level),
+    scale: 4,
+    shape,
+    runs_left: each(false, true),
+    width: each(3, 25),
+    courant: 9,
+    limiter: none,
+  }
+
+  end = setup.end(each(Edge.closed, :feed(-120), :feed(120), :reservoir(0), :reservoir(100)))
+  expect_stable_steps(setup, each(Boundary.ends(end, :open), :ends(:open, end)))
 }
 
 test "no cell goes above the highest or below the lowest that it started among" (

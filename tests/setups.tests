@@ -1,0 +1,64 @@
+// The rows, laws, ends and options that generated tests draw.
+
+import flowstep { Boundary, End, Law, Limiter, Options, Stepper }
+
+pub type Percent = Int where 0 <= it <= 100
+pub type Shape = drift | traffic | sediment | ripples
+pub type Edge = open | closed | reservoir(Percent) | feed(i8)
+
+// With `scale`, a full cell holds from a hundred units to a hundred trillion.
+pub data Setup {
+  first: Percent,
+  rest: List<Percent>,
+  scale: Int where 0 <= it <= 12,
+  shape: Shape,
+  runs_left: Bool,
+  width: Int where 1 <= it <= 30,
+  courant: Int where 2 <= it <= 10,
+  limiter: Limiter?,
+}
+
+pub fn Setup.cell_width(self) -> F64 { F64(@width) / 10.0 }
+pub fn Setup.one_percent(self) -> Int { 10.pow(@scale) }
+pub fn Setup.density(self, percent: Int) -> F64 { F64(percent * @one_percent()) / @cell_width() }
+
+// A flow is a float, and the larger it is, the likelier that its last bit tips a count by one unit.
+pub fn Setup.slack(self) -> Int {
+  if @scale <= 2 { 0 } else { 1 }
+}
+
+// This has several crests and troughs, and flows both ways.
+fn ripple_flux(density: F64, speed: F64, full: F64) -> F64 {
+  speed * full / 15.0 * (15.0 * density / full).sin()
+}
+
+fn ripple_speed(density: F64, speed: F64, full: F64) -> F64 {
+  speed * (15.0 * density / full).cos()
+}
+
+pub fn Setup.law(self) -> Law {
+  speed = if @runs_left { -1.3 } else { 0.7 }
+  full = @density(100)
+  match @shape {
+    :drift => Law.drift(speed)
+    :traffic => Law.traffic(speed, full)
+    :sediment => Law.sediment(speed, full, 4.65)
+    :ripples => Law { flux: ripple_flux(_, speed, full), wave_speed: ripple_speed(_, speed, full) }
+  }
+}
+
+pub fn Setup.end(self, edge: Edge) -> End {
+  match edge {
+    :open => :open
+    :closed => :closed
+    :reservoir(percent) => :reservoir(@density(percent))
+    :feed(rate) => :feed(@density(rate) / 100.0)
+  }
+}
+
+pub fn Setup.start(self, boundary: Boundary) -> Stepper {
+  var amounts: List<Int> = [@first * @one_percent()]
+  for percent in @rest.first_items(20) { amounts.push(percent * @one_percent()) }
+  options = Options { cell_width: @cell_width(), courant: F64(@courant) / 10.0, limiter: @limiter }
+  Stepper(amounts, @law(), boundary, options)
+}
