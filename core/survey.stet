@@ -14,15 +14,25 @@ pub fn Survey.new(law: Law, low: F64, high: F64) -> Survey fails Problem {
   depths = peaks.find(low, high, density => -checked_flux(law, density))
   troughs = depths.map(depth => Point { at: depth.at, height: -depth.height })
   samples = peaks.sample(low, high, density => checked_flux(law, density))
-  Survey { crests, troughs, inflects: curves_both_ways(samples.map(sample => sample.height)) }
+  Survey { crests, troughs, inflects: curves_both_ways(samples) }
 }
 
-fn curves_both_ways(fluxes: [F64]) -> Bool {
-  var largest = 0.0
-  for flux in fluxes { largest = max(largest, flux.abs()) }
-  rounding = 1e-12 * largest
+fn curves_both_ways(samples: [Point]) -> Bool {
+  fluxes = samples.map(sample => sample.height)
+  rounding = rounding_in(samples)
   bends = List.filled_by(fluxes.size - 2, i => fluxes[i] - 2.0 * fluxes[i + 1] + fluxes[i + 2])
   bends.any(bend => bend > rounding) and bends.any(bend => bend < -rounding)
+}
+
+// More than rounding could add to a flux. The density is rounded too, and that's the larger part
+// where the flux is small but steep, as it is close to a jam.
+fn rounding_in(samples: [Point]) -> F64 {
+  first = samples[0]
+  last = samples[samples.size - 1]
+  slope = if first.at < last.at { (last.height - first.height) / (last.at - first.at) } else { 0.0 }
+  var largest = slope.abs() * last.at
+  for sample in samples { largest = max(largest, sample.height.abs()) }
+  1e-12 * largest
 }
 
 // Godunov's flux, which is the exact flow across a jump between two states. It's the least flux on

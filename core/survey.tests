@@ -35,3 +35,7 @@ test "only a flux that curves both ways inflects" {
   expect Survey(law, 0.5, 0.8).inflects
   expect not Survey(law, 0.0, 0.6).inflects and not Survey(law, 0.7, 1.0).inflects
 }
+
+test "rounding isn't taken for a bend close to a jam, where the flux is nearly 0" {
+  expect not Survey(Law.traffic(1.0, 1e9), 1e9 - each(0.0, 1.0, 7.0, 300.0), 1e9).inflects
+}
