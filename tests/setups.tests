@@ -36,8 +36,13 @@ fn ripple_speed(density: F64, speed: F64, full: F64) -> F64 {
   speed * (15.0 * density / full).cos()
 }
 
+// Under each of these laws, no wave is faster than this.
+pub fn Setup.speed(self) -> F64 {
+  if @runs_left { -1.3 } else { 0.7 }
+}
+
 pub fn Setup.law(self) -> Law {
-  speed = if @runs_left { -1.3 } else { 0.7 }
+  speed = @speed()
   full = @density(100)
   match @shape {
     :drift => Law.drift(speed)
