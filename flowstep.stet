@@ -74,16 +74,42 @@ pub fn solve(
 // A row of cells, from left to right, whose time starts at 0.
 pub type Stepper {
   row: Cells,
-  law: Law,
-  boundary: Boundary,
+  pub readonly law: Law,
+  pub readonly boundary: Boundary,
   pub readonly options: Options,
   pub readonly time: F64 = 0.0,
   pub readonly steps: Int = 0,
 }
+  claim @row.is_ring == (@boundary is :ring)
   claim every method {
     @starting_total() == (old self).starting_total()
       and @amounts().size == (old self).amounts().size
   }
+
+  // What the caller passed stays as it was, and only `set_ends` changes the ends.
+  claim every method {
+    identical(@law, old @law) and identical(@options, old @options)
+  }
+  claim every method except [set_ends] { identical(@boundary, old @boundary) }
+
+// Whether this is a run that has yet to take a step, with just what the caller passed.
+pub spec fn Stepper.is_start_of(
+  self,
+  amounts: [Int],
+  law: Law,
+  boundary: Boundary,
+  options: Options,
+) -> Bool {
+  @amounts() == amounts
+    and @starting_total() == amounts.sum()
+    and @ledger() == Ledger {}
+    and @row.has_no_fractions()
+    and @time == 0.0
+    and @steps == 0
+    and identical(@law, law)
+    and identical(@boundary, boundary)
+    and identical(@options, options)
+}
 
 pub fn Stepper.new(
   amounts: [Int],
@@ -91,12 +117,16 @@ pub fn Stepper.new(
   boundary: Boundary,
   options: Options = Options {},
 ) -> Stepper fails Problem {
-  claim if succeeds {
-    result.amounts() == amounts
-      and result.starting_total() == amounts.sum()
-      and result.ledger() == Ledger {}
-      and result.time == 0.0
-  }
+  claim if succeeds { result.is_start_of(amounts, law, boundary, options) }
+
+  // A start is refused if it's bad, and only then. No wave may be let cross more than a cell.
+  claim succeeds
+    == (amounts.size > 0
+      and amounts.all(amount => amount >= 0)
+      and amounts.sum() <= Int.max_value()
+      and boundary.is_valid()
+      and 0.0 < options.cell_width < F64.infinity()
+      and 0.0 < options.courant <= 1.0)
 
   if amounts.is_empty() { fail :no_cells }
   if amounts.find_where(amount => amount < 0) is some(cell) { fail :negative_amount(cell) }
@@ -127,6 +157,12 @@ pub fn Stepper.snapshot(self) -> Snapshot {
 
 // Changes what happens at the ends from now on, as when a light turns green. No fraction is lost.
 pub fn Stepper.set_ends(edit self, left: End, right: End) fails Problem {
+  spec ends = Boundary.ends(left, right)
+
+  claim succeeds == (old @boundary is not :ring and ends.is_valid())
+  claim identical(@boundary, if succeeds { ends } else { old @boundary })
+  claim identical(@row, old @row) and identical(@time, old @time) and @steps == old @steps
+
   if @row.is_ring { fail :ring_has_no_ends }
   boundary = Boundary.ends(left, right)
   boundary.check()

@@ -12,7 +12,21 @@ pub type Boundary =
   | ring            // The last cell is next to the first.
   | ends(End, End)  // The left end, and the right one.
 
+pub spec fn Boundary.is_valid(self) -> Bool {
+  if self is :ends(left, right) { left.is_valid() and right.is_valid() } else { true }
+}
+
+spec fn End.is_valid(self) -> Bool {
+  match self {
+    :open | :closed => true
+    :reservoir(density) => 0.0 <= density < F64.infinity()
+    :feed(rate) => rate.is_finite()
+  }
+}
+
 pub fn Boundary.check(self) fails Problem {
+  claim succeeds == @is_valid()
+
   if self is :ends(left, right) {
     left.check()
     right.check()

@@ -77,12 +77,17 @@ fn grains_in(amounts: [Int], carries: [Carry], cell: Int) -> i128 {
   i128(amounts[cell]) * grains_per_unit + carries[cell] - carries[cell + 1]
 }
 
+pub spec fn Cells.has_no_fractions(self) -> Bool { @carries.all(carry => carry == 0) }
+
 // Returns none if the total doesn't fit in an Int.
 pub fn Cells.new(amounts: [Int], is_ring: Bool) -> Cells? {
   proved require amounts.size > 0, amounts.all(amount => amount >= 0)
   claim (result is none) == (amounts.sum() > Int.max_value())
   claim if result is some(cells) {
-    cells.amounts == amounts and cells.is_ring == is_ring and cells.ledger == Ledger {}
+    cells.amounts == amounts
+      and cells.is_ring == is_ring
+      and cells.ledger == Ledger {}
+      and cells.has_no_fractions()
   }
 
   var total = 0
