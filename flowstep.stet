@@ -92,6 +92,8 @@ pub type Stepper {
   }
   claim every method except [set_ends] { identical(@boundary, old @boundary) }
 
+  claim every method { @ledger().extends((old self).ledger()) }
+
 // Whether this is a run that has yet to take a step, with just what the caller passed.
 pub spec fn Stepper.is_start_of(
   self,
@@ -169,6 +171,14 @@ pub fn Stepper.set_ends(edit self, left: End, right: End) fails Problem {
   @boundary = boundary
 }
 
+// Whether `after` has all that the law and the ends move in `step`, down to the last fraction, but
+// for what an emptied cell couldn't give. Its ledger has what crossed each end in each direction.
+pub spec fn Stepper.flows_into(self, after: Stepper, step: Step) -> Bool {
+  Waves(@row, @law, @boundary, @options) returns current
+    and current.flows(step.to - step.from) returns wanted
+    and after.row.follows(@row, wanted)
+}
+
 // Takes the longest stable step that doesn't pass `target`, or returns none if that's the time
 // already. A failure changes nothing.
 pub fn Stepper.step_toward(edit self, target: F64) -> Step? fails Problem {
@@ -183,6 +193,8 @@ pub fn Stepper.step_toward(edit self, target: F64) -> Step? fails Problem {
     (step.to - step.from) * step.fastest_wave <= @options.courant * @options.cell_width
       and waves.is_speed_limit(step.fastest_wave, old @row, @law, @options.cell_width)
   }
+
+  claim if succeeds and result is some(step) { (old self).flows_into(self, step) }
 
   check_time(target, @time)
   if target == @time { return none }

@@ -29,6 +29,20 @@ pub type Count = Int where it >= 0
 // The whole units that have come in and gone out at one end.
 pub data Crossings { inflow: Count = 0, outflow: Count = 0 }
 
+spec fn Crossings.extends(self, earlier: Crossings) -> Bool {
+  @inflow >= earlier.inflow and @outflow >= earlier.outflow
+}
+
+// Whether this is `before` with `inward` grains entered on their own side: as inflow, or as outflow
+// if they're negative. `carried` is how much the fraction that waits at the end has grown.
+spec fn Crossings.records(self, before: Crossings, inward: Int, carried: Int) -> Bool {
+  came_in = @inflow - before.inflow
+  went_out = @outflow - before.outflow
+  (came_in - went_out) * grains_per_unit + carried == inward
+    and (if inward > 0 { came_in >= 0 } else { came_in == 0 })
+    and (if inward < 0 { went_out >= 0 } else { went_out == 0 })
+}
+
 pub data Ledger { left: Crossings = Crossings {}, right: Crossings = Crossings {} }
   where left.inflow + right.inflow <= Int.max_value()
     and left.outflow + right.outflow <= Int.max_value()
@@ -36,6 +50,11 @@ pub data Ledger { left: Crossings = Crossings {}, right: Crossings = Crossings {
 pub fn Ledger.inflow(self) -> Int { @left.inflow + @right.inflow }
 
 pub fn Ledger.outflow(self) -> Int { @left.outflow + @right.outflow }
+
+// Whether none of the four counts has fallen.
+pub spec fn Ledger.extends(self, earlier: Ledger) -> Bool {
+  @left.extends(earlier.left) and @right.extends(earlier.right)
+}
 
 // Adds the units that came in at each end, which are negative if they went out. Returns none if
 // the ledger has no room for them.
@@ -101,11 +120,17 @@ pub fn Cells.fractional_amount(self, cell: Int) -> F64 {
   F64(@amounts[cell]) + F64(@carries[cell] - @carries[cell + 1]) / F64(grains_per_unit)
 }
 
+// The grains that a cell would be left with.
+spec fn Cells.grains_after(self, flows: [Flow], cell: Int) -> Int {
+  require flows.size == @amounts.size + 1, 0 <= cell < @amounts.size
+
+  grains_in(@amounts, @carries, cell) + flows[cell] - flows[cell + 1]
+}
+
 // Whether every cell holds or receives at least what it's asked to give.
 pub spec fn Cells.can_afford(self, flows: [Flow]) -> Bool {
-  flows.size == @amounts.size + 1 and every cell in 0..@amounts.size {
-    grains_in(@amounts, @carries, cell) + flows[cell] - flows[cell + 1] >= 0
-  }
+  flows.size == @amounts.size + 1
+    and every cell in 0..@amounts.size { @grains_after(flows, cell) >= 0 }
 }
 
 // Whether each flow is the one that was wanted, or a smaller one in the same direction.
@@ -114,18 +139,38 @@ spec fn only_reduced(flows: [Flow], wanted: [Flow]) -> Bool {
     and every face in 0..flows.size { min(wanted[face], 0) <= flows[face] <= max(wanted[face], 0) }
 }
 
+// Whether each cell that gives less than was wanted, on either side, keeps nothing back.
+spec fn Cells.cuts_only_when_empty(self, flows: [Flow], wanted: [Flow]) -> Bool {
+  flows.size == @amounts.size + 1 and wanted.size == flows.size and every cell in 0..@amounts.size {
+    if flows[cell] > wanted[cell] or flows[cell + 1] < wanted[cell + 1] {
+      @grains_after(flows, cell) <= 0
+    }
+  }
+}
+
+// Whether `flows` are the wanted ones, less only what a cell doesn't have to give. What comes in
+// through an end is never cut.
+pub spec fn Cells.grants(self, flows: [Flow], wanted: [Flow]) -> Bool {
+  last = @amounts.size
+  @can_afford(flows)
+    and only_reduced(flows, wanted)
+    and @cuts_only_when_empty(flows, wanted)
+    and (@is_ring or (flows[0] >= wanted[0] and flows[last] <= wanted[last]))
+    and (flows == wanted or not @can_afford(wanted))
+}
+
 // Reduces the flows out of any cell that would go negative. A cell may pass on what it receives in
 // the same step, as it has to in dense traffic, where the cars are faster than the waves.
 pub fn Cells.prevent_overdrafts(self, edit flows: [Flow]) {
   proved require flows.size == @amounts.size + 1
   proved require if @is_ring { flows[0] == flows[@amounts.size] }
-  claim @can_afford(flows) and only_reduced(flows, old flows)
+  claim @grants(flows, old flows)
   claim if @is_ring { flows[0] == flows[@amounts.size] }
-  claim if @can_afford(old flows) { flows == old flows }
 
   last = @amounts.size
   loop {
-    invariant only_reduced(flows, old flows)
+    invariant only_reduced(flows, old flows) and @cuts_only_when_empty(flows, old flows)
+    invariant if @is_ring { flows[0] == flows[last] } else { flows == old flows }
     invariant if @can_afford(old flows) { flows == old flows }
 
     @limit_rightward(edit flows)
@@ -150,6 +195,11 @@ fn Cells.limit_rightward(self, edit flows: [Flow]) {
   require flows.size == @amounts.size + 1
   claim only_reduced(flows, old flows) and flows[0] == old flows[0]
   claim @can_afford_rightward(flows)
+  claim every cell in 0..@amounts.size {
+    flows[cell + 1]
+      == min(old flows[cell + 1], max(grains_in(@amounts, @carries, cell) + flows[cell], 0))
+  }
+
   claim if @can_afford(old flows) { flows == old flows }
 
   for cell in 0..@amounts.size {
@@ -162,9 +212,21 @@ fn Cells.limit_leftward(self, edit flows: [Flow]) {
   proved require @can_afford_rightward(flows)
   claim only_reduced(flows, old flows) and flows[@amounts.size] == old flows[@amounts.size]
   claim @can_afford(flows)
+  claim every cell in 0..@amounts.size {
+    flows[cell]
+      == max(old flows[cell], min(flows[cell + 1] - grains_in(@amounts, @carries, cell), 0))
+  }
+
   claim if @can_afford(old flows) { flows == old flows }
 
   for cell in reverse 0..@amounts.size {
+    invariant flows[@amounts.size] == old flows[@amounts.size]
+    invariant every face in 0..cell { flows[face] == old flows[face] }
+    invariant every done in cell..@amounts.size {
+      flows[done]
+        == max(old flows[done], min(flows[done + 1] - grains_in(@amounts, @carries, done), 0))
+    }
+
     available = max(grains_in(@amounts, @carries, cell) - flows[cell + 1], 0)
     if flows[cell] < -available { flows[cell] = -available }
   }
@@ -186,6 +248,36 @@ spec fn Cells.has_room_for(self, flows: [Flow]) -> Bool {
       and @ledger.outflow() - min(left, 0) - min(right, 0) <= Int.max_value())
 }
 
+// Whether this is `before` with every grain of `flows` moved, so that no fraction is dropped.
+pub spec fn Cells.has_moved(self, before: Cells, flows: [Flow]) -> Bool {
+  @amounts.size == before.amounts.size
+    and flows.size == @amounts.size + 1
+    and every cell in 0..@amounts.size {
+      grains_in(@amounts, @carries, cell) == before.grains_after(flows, cell)
+    }
+}
+
+// Whether each end's entries in the ledger have gained just what `flows` took across that end.
+spec fn Cells.has_recorded(self, before: Cells, flows: [Flow]) -> Bool {
+  require @amounts.size == before.amounts.size, flows.size == @amounts.size + 1
+
+  last = @amounts.size
+  @is_ring
+    or (@ledger.left.records(before.ledger.left, flows[0], @carries[0] - before.carries[0])
+      and @ledger.right.records(
+        before.ledger.right,
+        -flows[last],
+        before.carries[last] - @carries[last],
+      ))
+}
+
+// Whether this is `before` with as much of the wanted flows moved as its cells could give.
+pub spec fn Cells.follows(self, before: Cells, wanted: [Flow]) -> Bool {
+  any flows: List<Flow> {
+    before.grants(flows, wanted) and @has_moved(before, flows) and @has_recorded(before, flows)
+  }
+}
+
 // Moves whole units across each face, and carries the rest of its flow forward. Returns false, and
 // changes nothing, if the total or the ledger would no longer fit in an Int.
 pub fn Cells.transfer(edit self, flows: [Flow]) -> Bool {
@@ -197,13 +289,8 @@ pub fn Cells.transfer(edit self, flows: [Flow]) -> Bool {
   claim @amounts.size == old @amounts.size
   claim if not result { identical(self, old self) }
   claim result == (old self).has_room_for(flows)
-
-  // No fraction is dropped.
   claim if result {
-    every cell in 0..@amounts.size {
-      grains_in(@amounts, @carries, cell)
-        == grains_in(old @amounts, old @carries, cell) + flows[cell] - flows[cell + 1]
-    }
+    @has_moved(old self, flows) and @has_recorded(old self, flows)
   }
 
   last = @amounts.size
