@@ -35,6 +35,21 @@ pub spec fn Snapshot.accounts_for(self, cell_count: Int, starting_total: Int) ->
     and every amount in @amounts { amount >= 0 }
 }
 
+// No count in the ledger has fallen, and nothing has crossed a closed end or left a ring.
+pub spec fn may_follow(later: Ledger, earlier: Ledger, boundary: Boundary) -> Bool {
+  :ends(left, right) = boundary else return later == earlier
+  later.extends(earlier)
+    and (left is not :closed or later.left == earlier.left)
+    and (right is not :closed or later.right == earlier.right)
+}
+
+spec fn ledgers_follow(snapshots: [Snapshot], boundary: Boundary) -> Bool {
+  every at, snapshot in snapshots {
+    may_follow(snapshot.ledger, Ledger {}, boundary)
+      and (at == 0 or may_follow(snapshot.ledger, snapshots[at - 1].ledger, boundary))
+  }
+}
+
 // The ledger is for the whole run, so it's the same as the last snapshot's.
 pub data Solution { snapshots: List<Snapshot>, ledger: Ledger }
 
@@ -53,6 +68,7 @@ pub fn solve(
     }
   }
 
+  claim if succeeds { ledgers_follow(result.snapshots, boundary) }
   claim if succeeds and result.snapshots.last() is some(last) { result.ledger == last.ledger }
 
   var stepper = Stepper(amounts, law, boundary, options)
@@ -64,6 +80,10 @@ pub fn solve(
 
   var snapshots = List<Snapshot>()
   for time in times {
+    invariant identical(stepper.boundary, boundary)
+    invariant stepper.ledger() == (snapshots.last()?.ledger else Ledger {})
+    invariant ledgers_follow(snapshots, boundary)
+
     stepper.advance_to(time)
     snapshots.push(stepper.snapshot())
   }
@@ -92,7 +112,7 @@ pub type Stepper {
   }
   claim every method except [set_ends] { identical(@boundary, old @boundary) }
 
-  claim every method { @ledger().extends((old self).ledger()) }
+  claim every method { may_follow(@ledger(), (old self).ledger(), old @boundary) }
 
 // Whether this is a run that has yet to take a step, with just what the caller passed.
 pub spec fn Stepper.is_start_of(
@@ -176,6 +196,7 @@ pub fn Stepper.set_ends(edit self, left: End, right: End) fails Problem {
 pub spec fn Stepper.flows_into(self, after: Stepper, step: Step) -> Bool {
   Waves(@row, @law, @boundary, @options) returns current
     and current.flows(step.to - step.from) returns wanted
+    and waves.obey_ends(wanted, @boundary, step.to - step.from)
     and after.row.follows(@row, wanted)
 }
 

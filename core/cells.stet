@@ -16,6 +16,8 @@ pub type Flow = i128 where -(1 << 116) <= it <= 1 << 116
 
 // Returns none if the units are NaN or don't fit in an Int.
 pub fn to_flow(units: F64) -> Flow? {
+  claim if units == 0.0 { result == 0 }
+
   whole = try units.to_int()
   grains = Int((units - F64(whole)) * F64(grains_per_unit))
   i128(whole) * grains_per_unit + grains

@@ -60,11 +60,40 @@ pub spec fn is_speed_limit(speed: F64, row: Cells, law: Law, cell_width: F64) ->
   }
 }
 
+// Whether a face passes `flux`, with no wave of its own to correct that.
+spec fn Waves.forces(self, face: Int, flux: F64) -> Bool {
+  @faces.get(face + 1) is some(here) and identical(here, Face { flux })
+}
+
+// Whether each closed or fed end sets the flux at its face.
+spec fn Waves.has_ends(self, boundary: Boundary) -> Bool {
+  :ends(left, right) = boundary else return true
+  (if left.forced_inflow() is some(rate) { @forces(0, rate) })
+    and (if right.forced_inflow() is some(rate) { @forces(@faces.size - 3, -rate) })
+}
+
+// Whether `flows` take nothing across a closed end, and just its rate across a fed one.
+pub spec fn obey_ends(flows: [Flow], boundary: Boundary, duration: F64) -> Bool {
+  :ends(left, right) = boundary else return true
+  first = flows.first() else return false
+  last = flows.last() else return false
+  (if left is :closed { first == 0 })
+    and (if right is :closed { last == 0 })
+    and (if left is :feed(rate) { cells.to_flow(rate * duration) == first })
+    and (if right is :feed(rate) { cells.to_flow(-rate * duration) == last })
+}
+
 pub fn Waves.new(row: Cells, law: Law, boundary: Boundary, options: Options) -> Waves
     fails Problem {
   // Overflow can make the speed NaN, and then no step is taken.
   claim if succeeds and result.fastest >= 0.0 {
     is_speed_limit(result.fastest, row, law, options.cell_width)
+  }
+
+  claim if succeeds {
+    result.faces.size == row.amounts.size + 3
+      and result.is_ring == row.is_ring
+      and result.has_ends(boundary)
   }
 
   cell_width = options.cell_width
@@ -150,6 +179,10 @@ fn jump_speed(left: State, right: State, cell_width: F64, highest: F64) -> F64 {
 
 // The mean flux across a face during a step.
 fn Waves.flux(self, face: Int, duration: F64) -> F64 {
+  claim if @forces(face, @faces[face + 1].flux) and not result.is_nan() {
+    result == @faces[face + 1].flux
+  }
+
   left = @faces[face]
   here = @faces[face + 1]
   right = @faces[face + 2]
@@ -174,8 +207,24 @@ pub fn Waves.range_after(self, duration: F64) -> (F64, F64) {
 
 // What crosses each face in a step.
 pub fn Waves.flows(self, duration: F64) -> List<Flow> fails Problem {
+  claim if succeeds {
+    result.size == @faces.size - 2 and (if @is_ring { result[0] == result[result.size - 1] })
+  }
+
+  claim if succeeds and not @is_ring and @faces.size > 2 {
+    every boundary: Boundary {
+      if @has_ends(boundary) { obey_ends(result, boundary, duration) }
+    }
+  }
+
   var flows = List<Flow>.filled(@faces.size - 2, 0)
   for face in 0..flows.size {
+    invariant every done in 0..face {
+      if @forces(done, @faces[done + 1].flux) {
+        cells.to_flow(@faces[done + 1].flux * duration) == flows[done]
+      }
+    }
+
     units = @flux(face, duration) * duration
     flows[face] = cells.to_flow(units) else fail :too_many_units
   }
