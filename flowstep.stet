@@ -100,7 +100,7 @@ pub type Stepper {
   pub readonly time: F64 = 0.0,
   pub readonly steps: Int = 0,
 }
-  claim @row.is_ring == (@boundary is :ring)
+  claim @row.is_ring == (@boundary is :ring) and @options.is_valid()
   claim every method {
     @starting_total() == (old self).starting_total()
       and @amounts().size == (old self).amounts().size
@@ -141,14 +141,13 @@ pub fn Stepper.new(
 ) -> Stepper fails Problem {
   claim if succeeds { result.is_start_of(amounts, law, boundary, options) }
 
-  // A start is refused if it's bad, and only then. No wave may be let cross more than a cell.
+  // A start is refused if it's bad, and only then.
   claim succeeds
     == (amounts.size > 0
       and amounts.all(amount => amount >= 0)
       and amounts.sum() <= Int.max_value()
       and boundary.is_valid()
-      and 0.0 < options.cell_width < F64.infinity()
-      and 0.0 < options.courant <= 1.0)
+      and options.is_valid())
 
   if amounts.is_empty() { fail :no_cells }
   if amounts.find_where(amount => amount < 0) is some(cell) { fail :negative_amount(cell) }
@@ -209,10 +208,8 @@ pub fn Stepper.step_toward(edit self, target: F64) -> Step? fails Problem {
     step.from == old @time and step.from < step.to <= target and step.to == @time
   }
 
-  // The fastest wave crosses no more than the allowed part of a cell, and no cell's is faster.
   claim if succeeds and result is some(step) {
-    (step.to - step.from) * step.fastest_wave <= @options.courant * @options.cell_width
-      and waves.is_speed_limit(step.fastest_wave, old @row, @law, @options.cell_width)
+    stability.is_stable(step, old @row, @law, @boundary, @options)
   }
 
   claim if succeeds and result is some(step) { (old self).flows_into(self, step) }

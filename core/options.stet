@@ -13,6 +13,11 @@ pub data Options {
   limiter: Limiter? = none,
 }
 
+// No wave may be let cross more than one cell in a step.
+pub spec fn Options.is_valid(self) -> Bool {
+  0.0 < @cell_width < F64.infinity() and 0.0 < @courant <= 1.0
+}
+
 pub fn Options.check(self) fails Problem {
   if not (@cell_width.is_finite() and @cell_width > 0.0) { fail :bad_setting(:cell_width) }
   if not (0.0 < @courant <= 1.0) { fail :bad_setting(:courant) }

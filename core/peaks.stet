@@ -13,21 +13,60 @@ const golden_fraction = 0.6180339887498949
 
 pub data Point { at: F64, height: F64 }
 
+// The places that claims say are looked at, for `part` from 0 to 64.
+pub spec fn place(low: F64, high: F64, part: Int) -> F64 {
+  require 0 <= part <= 64
+
+  if part == 0 { low } else if part == 64 { high } else { low + (high - low) * (F64(part) / 64.0) }
+}
+
 // Calls `f` at evenly spaced places from `low` to `high`.
 pub fn sample(low: F64, high: F64, f: fn(F64) -> F64 fails Problem) -> List<Point> fails Problem {
+  claim if succeeds {
+    result.size == 65 and every part, point in result {
+      f(place(low, high, part)) returns height and identical(point.height, height)
+    }
+  }
+
   List.filled_by(parts + 1, part => {
-    at = if part == parts { high } else { low + (high - low) * (F64(part) / F64(parts)) }
+    between = low + (high - low) * (F64(part) / F64(parts))
+    at = if part == 0 { low } else if part == parts { high } else { between }
     Point { at, height: f(at) }
   })
+}
+
+spec fn reach(peaks: [Point], height: F64) -> Bool {
+  any peak in peaks { height <= peak.height }
 }
 
 // Returns the local maxima from `low` to `high`, including any at the ends. It never calls `f`
 // outside that range, where a law may not be defined.
 pub fn find(low: F64, high: F64, f: fn(F64) -> F64 fails Problem) -> List<Point> fails Problem {
+  spec gives_numbers = every at: F64 {
+    if f(at) returns height { not height.is_nan() }
+  }
+
+  claim if succeeds and gives_numbers { result.all(peak => not peak.height.is_nan()) }
+
+  // At none of the places is `f` higher than the highest peak.
+  claim if succeeds and gives_numbers and low != high {
+    every part in 0..=64 {
+      f(place(low, high, part)) returns height and reach(result, height)
+    }
+  }
+
   if low == high { return [Point { at: low, height: f(low) }] }
   samples = sample(low, high, f)
   var peaks = List<Point>()
   for part, here in samples {
+    invariant if samples.all(point => not point.height.is_nan()) {
+      every done in 0..part {
+        reach(peaks, samples[done].height)
+          or (part <= parts
+            and samples[done].height <= samples[part - 1].height < samples[part].height)
+      }
+    }
+
     before = samples[max(part - 1, 0)]
     after = samples[min(part + 1, parts)]
     if (part == 0 or here.height > before.height) and here.height >= after.height {

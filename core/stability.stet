@@ -1,5 +1,7 @@
 // Chooses each step, by the fastest wave that's present or that the step itself would start.
 
+import ./boundary { Boundary }
+import ./cells { Cells }
 import ./clock
 import ./law { Law }
 import ./options { Options }
@@ -10,20 +12,91 @@ import ./waves { Waves }
 // A step, and the fastest wave that it had to allow for.
 pub data Step { from: F64, to: F64, fastest_wave: F64 }
 
+// Whether no current wave crosses more than the allowed part of a cell in this step. That's the
+// wave in each cell and reservoir, and those that are sampled between them and where an end leads.
+pub spec fn is_stable(
+  step: Step,
+  row: Cells,
+  law: Law,
+  boundary: Boundary,
+  settings: Options,
+) -> Bool {
+  (step.to - step.from) * step.fastest_wave <= settings.courant * settings.cell_width
+    and waves.is_speed_limit(step.fastest_wave, row, law, boundary, settings.cell_width)
+    and Waves(row, law, boundary, settings) returns current
+    and current.covers(row, boundary, settings.cell_width)
+    and survey.is_limit_between(step.fastest_wave, law, current.low, current.high)
+    and allows_for_ends(step, current, law, settings)
+}
+
+spec fn allows_for_ends(step: Step, current: Waves, law: Law, settings: Options) -> Bool {
+  (low, high) = current.range_after(step.to - step.from)
+  is_limit_beyond(step.fastest_wave, current, law, 1.0 / settings.cell_width, low, high)
+}
+
+// Whether no sampled wave is faster than `speed`, from the present range down to `low` and up to
+// `high`. On the way up, each doubling of the density has its own samples.
+spec fn is_limit_beyond(
+  speed: F64,
+  current: Waves,
+  law: Law,
+  unit: F64,
+  low: F64,
+  high: F64,
+) -> Bool {
+  (if low < current.low { survey.is_limit_between(speed, law, low, current.low) })
+    and any doublings: Doublings {
+      is_limit_above(speed, law, current.high, unit, high, doublings)
+        and not (doubled(current.high, unit, high, doublings.count) < high)
+    }
+}
+
+// Unlike a plain Int, this count needn't be proved to fit in 64 bits.
+spec data Doublings { count: Int }
+
+spec fn is_limit_above(
+  speed: F64,
+  law: Law,
+  from: F64,
+  unit: F64,
+  to: F64,
+  doublings: Doublings,
+) -> Bool {
+  every done in 0..doublings.count {
+    survey.is_limit_between(
+      speed,
+      law,
+      doubled(from, unit, to, done),
+      doubled(from, unit, to, done + 1),
+    )
+  }
+}
+
+spec fn doubled(from: F64, unit: F64, to: F64, times: Int) -> F64 {
+  if times <= 0 { from } else { min(2.0 * doubled(from, unit, to, times - 1) + unit, to) }
+}
+
 pub fn longest_step(current: Waves, law: Law, settings: Options, from: F64, target: F64) -> Step
     fails Problem {
+  proved require settings.is_valid()
   claim if succeeds {
     result.from == from
       and from < result.to <= target
       and result.fastest_wave >= current.fastest
+      and allows_for_ends(result, current, law, settings)
       and (result.to - from) * result.fastest_wave <= settings.courant * settings.cell_width
   }
 
   reach = settings.courant * settings.cell_width
+  prove reach < F64.infinity()
   var to = clock.step_end(from, target, current.fastest, reach) else fail :step_too_short(from)
   loop {
     started = fastest_started(current, law, 1.0 / settings.cell_width, to - from)
     fastest_wave = max(current.fastest, started)
+    prove if (to - from) * fastest_wave <= reach {
+      started < F64.infinity() and started <= fastest_wave
+    }
+
     if (to - from) * fastest_wave <= reach { return Step { from, to, fastest_wave } }
 
     // A step that's far too long starts waves that a stable one never would, so it's at most
@@ -37,6 +110,11 @@ pub fn longest_step(current: Waves, law: Law, settings: Options, from: F64, targ
 // where the law or the count can't follow. A road at capacity has no waves at all, and would
 // otherwise be driven into a closed end in one huge step. `unit` is the density of a single unit.
 fn fastest_started(current: Waves, law: Law, unit: F64, duration: F64) -> F64 fails Problem {
+  claim if succeeds and result < F64.infinity() {
+    (lowest, highest) = current.range_after(duration)
+    is_limit_beyond(result, current, law, unit, lowest, highest)
+  }
+
   (low, high) = current.range_after(duration)
   if not (high / unit <= F64(Int.max_value())) { return F64.infinity() }
 
@@ -48,14 +126,24 @@ fn fastest_started(current: Waves, law: Law, unit: F64, duration: F64) -> F64 fa
 }
 
 fn fastest_beyond(current: Waves, law: Law, unit: F64, low: F64, high: F64) -> F64 fails Problem {
+  claim if succeeds { is_limit_beyond(result, current, law, unit, low, high) }
+
   var fastest = if low < current.low { survey.fastest_between(law, low, current.low) } else { 0.0 }
 
   // One survey of a vast range could miss all that the law does, so it's taken in doublings.
   var covered = current.high
+  spec var doublings = Doublings { count: 0 }
   while covered < high {
+    invariant fastest >= 0.0
+    invariant if low < current.low { survey.is_limit_between(fastest, law, low, current.low) }
+    invariant doublings.count >= 0
+    invariant identical(covered, doubled(current.high, unit, high, doublings.count))
+    invariant is_limit_above(fastest, law, current.high, unit, high, doublings)
+
     next = min(2.0 * covered + unit, high)
     fastest = max(fastest, survey.fastest_between(law, covered, next))
     covered = next
+    spec doublings = Doublings { count: doublings.count + 1 }
   }
 
   fastest

@@ -55,9 +55,20 @@ pub fn Survey.flux_across(self, left: State, right: State) -> F64 {
   greatest
 }
 
+// Whether no wave is faster than `speed`, at 65 evenly spaced densities from `low` to `high`.
+pub spec fn is_limit_between(speed: F64, law: Law, low: F64, high: F64) -> Bool {
+  low == high
+    or every part in 0..=64 { law.wave_speed(peaks.place(low, high, part)).abs() <= speed }
+}
+
 pub fn fastest_between(law: Law, low: F64, high: F64) -> F64 fails Problem {
+  claim if succeeds { result >= 0.0 and is_limit_between(result, law, low, high) }
+
+  found = peaks.find(low, high, density => checked_speed(law, density))
   var fastest = 0.0
-  for peak in peaks.find(low, high, density => checked_speed(law, density)) {
+  for at, peak in found {
+    invariant fastest >= 0.0 and every done in 0..at { found[done].height <= fastest }
+
     fastest = max(fastest, peak.height)
   }
 

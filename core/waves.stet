@@ -53,10 +53,43 @@ fn density_of(row: Cells, cell: Int, cell_width: F64) -> F64 {
   row.fractional_amount(cell) / cell_width
 }
 
-// Whether no cell's wave is faster than `speed`.
-pub spec fn is_speed_limit(speed: F64, row: Cells, law: Law, cell_width: F64) -> Bool {
-  every cell in 0..row.amounts.size {
-    law.wave_speed(density_of(row, cell, cell_width)).abs() <= speed
+// Whether `holds` is true of the density of every cell and every reservoir.
+spec fn all_present(
+  row: Cells,
+  boundary: Boundary,
+  cell_width: F64,
+  holds: fn(F64) -> Bool,
+) -> Bool {
+  (if boundary is :ends(:reservoir(density), _) { holds(density) })
+    and (if boundary is :ends(_, :reservoir(density)) { holds(density) })
+    and every cell in 0..row.amounts.size { holds(density_of(row, cell, cell_width)) }
+}
+
+// Whether no cell's wave is faster than `speed`, and no reservoir's.
+pub spec fn is_speed_limit(
+  speed: F64,
+  row: Cells,
+  law: Law,
+  boundary: Boundary,
+  cell_width: F64,
+) -> Bool {
+  all_present(row, boundary, cell_width, density => law.wave_speed(density).abs() <= speed)
+}
+
+// Whether the range leaves out no density that's present, and each cell beside a closed or fed end
+// is known to be forced.
+pub spec fn Waves.covers(self, row: Cells, boundary: Boundary, cell_width: F64) -> Bool {
+  identical(@cell_width, cell_width)
+    and all_present(row, boundary, cell_width, density => not (density < @low or density > @high))
+    and (if boundary is :ends(:closed | :feed(_), _) { @watches(row, 0) })
+    and (if boundary is :ends(_, :closed | :feed(_)) { @watches(row, row.amounts.size - 1) })
+}
+
+spec fn Waves.watches(self, row: Cells, index: Int) -> Bool {
+  require 0 <= index < row.amounts.size
+
+  any cell in @forced_cells {
+    cell.index == index and identical(cell.density, density_of(row, index, @cell_width))
   }
 }
 
@@ -87,8 +120,11 @@ pub fn Waves.new(row: Cells, law: Law, boundary: Boundary, options: Options) -> 
     fails Problem {
   // Overflow can make the speed NaN, and then no step is taken.
   claim if succeeds and result.fastest >= 0.0 {
-    is_speed_limit(result.fastest, row, law, options.cell_width)
+    is_speed_limit(result.fastest, row, law, boundary, options.cell_width)
+      and survey.is_limit_between(result.fastest, law, result.low, result.high)
   }
+
+  claim if succeeds { result.covers(row, boundary, options.cell_width) }
 
   claim if succeeds {
     result.faces.size == row.amounts.size + 3
@@ -99,12 +135,7 @@ pub fn Waves.new(row: Cells, law: Law, boundary: Boundary, options: Options) -> 
   cell_width = options.cell_width
   size = row.amounts.size
   densities = densities_with_ends(row, boundary, cell_width)
-  var low = densities[0], high = densities[0]
-  for density in densities {
-    low = min(low, density)
-    high = max(high, density)
-  }
-
+  (low, high) = range_of(densities)
   surveyed = Survey(law, low, high)
   var faces = List.filled(size + 3, Face {})
   var fastest_jump = 0.0
@@ -143,6 +174,8 @@ pub fn Waves.new(row: Cells, law: Law, boundary: Boundary, options: Options) -> 
 // The cells' densities, with one more beyond each end.
 fn densities_with_ends(row: Cells, boundary: Boundary, cell_width: F64) -> List<F64> {
   claim result.size == row.amounts.size + 2
+  claim if boundary is :ends(:reservoir(density), _) { identical(result[0], density) }
+  claim if boundary is :ends(_, :reservoir(density)) { identical(result[result.size - 1], density) }
   claim every cell in 0..row.amounts.size {
     identical(result[cell + 1], density_of(row, cell, cell_width))
   }
@@ -155,6 +188,18 @@ fn densities_with_ends(row: Cells, boundary: Boundary, cell_width: F64) -> List<
   for cell in 0..size { densities[cell + 1] = density_of(row, cell, cell_width) }
   densities[size + 1] = after
   densities
+}
+
+fn range_of(densities: [F64]) -> (F64, F64) {
+  claim every density in densities { not (density < result.0 or density > result.1) }
+
+  var low = densities[0], high = densities[0]
+  for density in densities {
+    low = min(low, density)
+    high = max(high, density)
+  }
+
+  (low, high)
 }
 
 fn fastest_at(law: Law, densities: [F64]) -> F64 fails Problem {
@@ -194,15 +239,26 @@ fn Waves.flux(self, face: Int, duration: F64) -> F64 {
 // The lowest and highest densities that a step would reach. Only a forced cell can leave the
 // present range, as when cars pile up against a closed end.
 pub fn Waves.range_after(self, duration: F64) -> (F64, F64) {
+  claim not (result.0 > @low or result.1 < @high)
+  claim every cell in @forced_cells {
+    if @density_after(cell, duration) returns density {
+      not (density < result.0 or density > result.1)
+    }
+  }
+
   var low = @low, high = @high
   for cell in @forced_cells {
-    gain = (@flux(cell.index, duration) - @flux(cell.index + 1, duration)) * duration
-    density = max(cell.density + gain / @cell_width, 0.0)
+    density = @density_after(cell, duration)
     low = min(low, density)
     high = max(high, density)
   }
 
   (low, high)
+}
+
+fn Waves.density_after(self, cell: ForcedCell, duration: F64) -> F64 {
+  gain = (@flux(cell.index, duration) - @flux(cell.index + 1, duration)) * duration
+  max(cell.density + gain / @cell_width, 0.0)
 }
 
 // What crosses each face in a step.
