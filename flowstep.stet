@@ -50,6 +50,28 @@ spec fn ledgers_follow(snapshots: [Snapshot], boundary: Boundary) -> Bool {
   }
 }
 
+// Whether stable steps lead to this snapshot, from a start with just these arguments.
+pub spec fn Snapshot.is_reached_from(
+  self,
+  amounts: [Int],
+  law: Law,
+  boundary: Boundary,
+  options: Options,
+) -> Bool {
+  any start: Stepper, reached: Stepper {
+    start.is_start_of(amounts, law, boundary, options)
+      and start.leads_to(reached)
+      and @shows(reached)
+  }
+}
+
+spec fn Snapshot.shows(self, stepper: Stepper) -> Bool {
+  identical(@time, stepper.time)
+    and @amounts == stepper.amounts()
+    and @ledger == stepper.ledger()
+    and @steps == stepper.steps
+}
+
 // The ledger is for the whole run, so it's the same as the last snapshot's.
 pub data Solution { snapshots: List<Snapshot>, ledger: Ledger }
 
@@ -64,7 +86,9 @@ pub fn solve(
 ) -> Solution fails Problem {
   claim if succeeds {
     result.snapshots.size == times.size and every at, snapshot in result.snapshots {
-      snapshot.time == times[at] and snapshot.accounts_for(amounts.size, amounts.sum())
+      snapshot.time == times[at]
+        and snapshot.accounts_for(amounts.size, amounts.sum())
+        and snapshot.is_reached_from(amounts, law, boundary, options)
     }
   }
 
@@ -78,9 +102,14 @@ pub fn solve(
     check_time(time, if at == 0 { 0.0 } else { times[at - 1] })
   }
 
+  spec start = stepper
   var snapshots = List<Snapshot>()
   for time in times {
-    invariant identical(stepper.boundary, boundary)
+    invariant identical(stepper.boundary, boundary) and start.leads_to(stepper)
+    invariant every snapshot in snapshots {
+      snapshot.is_reached_from(amounts, start.law, boundary, options)
+    }
+
     invariant stepper.ledger() == (snapshots.last()?.ledger else Ledger {})
     invariant ledgers_follow(snapshots, boundary)
 
@@ -128,9 +157,11 @@ pub spec fn Stepper.is_start_of(
     and @row.has_no_fractions()
     and @time == 0.0
     and @steps == 0
-    and identical(@law, law)
-    and identical(@boundary, boundary)
-    and identical(@options, options)
+    and @has_settings(law, boundary, options)
+}
+
+spec fn Stepper.has_settings(self, law: Law, boundary: Boundary, options: Options) -> Bool {
+  identical(@law, law) and identical(@boundary, boundary) and identical(@options, options)
 }
 
 pub fn Stepper.new(
@@ -171,7 +202,7 @@ pub fn Stepper.ledger(self) -> Ledger { @row.ledger }
 pub fn Stepper.starting_total(self) -> Int { @row.starting_total }
 
 pub fn Stepper.snapshot(self) -> Snapshot {
-  claim result.accounts_for(@amounts().size, @starting_total())
+  claim result.accounts_for(@amounts().size, @starting_total()) and result.shows(self)
 
   Snapshot { time: @time, amounts: @row.amounts, ledger: @row.ledger, steps: @steps }
 }
@@ -199,26 +230,42 @@ pub spec fn Stepper.flows_into(self, after: Stepper, step: Step) -> Bool {
     and after.row.follows(@row, wanted)
 }
 
+// Whether `step` is stable, starts at this run's time, and makes it into `after`.
+pub spec fn Stepper.steps_to(self, after: Stepper, step: Step) -> Bool {
+  step.from == @time
+    and step.from < step.to
+    and step.to == after.time
+    and after.steps == @steps + 1
+    and after.has_settings(@law, @boundary, @options)
+    and stability.is_stable(step, @row, @law, @boundary, @options)
+    and @flows_into(after, step)
+}
+
+// Whether `later` is reached by such steps alone, so that no time passes without one.
+pub spec fn Stepper.leads_to(self, later: Stepper) -> Bool {
+  decreases later.steps - @steps
+
+  if later.steps <= @steps { return identical(later, self) }
+  any before: Stepper, step: Step {
+    before.steps == later.steps - 1 and @leads_to(before) and before.steps_to(later, step)
+  }
+}
+
 // Takes the longest stable step that doesn't pass `target`, or returns none if that's the time
 // already. A failure changes nothing.
 pub fn Stepper.step_toward(edit self, target: F64) -> Step? fails Problem {
   claim if fails or result is none { identical(self, old self) }
   claim if succeeds and result is none { @time == target }
   claim if succeeds and result is some(step) {
-    step.from == old @time and step.from < step.to <= target and step.to == @time
+    step.to <= target and (old self).steps_to(self, step)
   }
-
-  claim if succeeds and result is some(step) {
-    stability.is_stable(step, old @row, @law, @boundary, @options)
-  }
-
-  claim if succeeds and result is some(step) { (old self).flows_into(self, step) }
 
   check_time(target, @time)
   if target == @time { return none }
 
   current = Waves(@row, @law, @boundary, @options)
   step = stability.longest_step(current, @law, @options, @time, target)
+  prove stability.is_stable(step, @row, @law, @boundary, @options)
   var flows = current.flows(step.to - step.from)
   @row.prevent_overdrafts(edit flows)
   if not @row.transfer(flows) { fail :too_many_units }
@@ -230,8 +277,30 @@ pub fn Stepper.step_toward(edit self, target: F64) -> Step? fails Problem {
 // Steps until the time is exactly `target`. After a failure, the steps before it stay taken.
 pub fn Stepper.advance_to(edit self, target: F64) fails Problem {
   claim if succeeds { @time == target }
+  claim (old self).leads_to(self)
+  claim every start: Stepper {
+    if start.leads_to(old self) { start.leads_to(self) }
+  }
 
-  while @step_toward(target) is not none {}
+  loop {
+    invariant (old self).leads_to(self)
+    invariant every start: Stepper {
+      if start.leads_to(old self) { start.leads_to(self) }
+    }
+
+    spec before = self
+    step = @step_toward(target) else return
+    prove every start: Stepper {
+      if start.leads_to(before) { start.leads_to(self) }
+    } by {
+      leads_on(start, before, self, step)
+    }
+  }
+}
+
+proof fn leads_on(start: Stepper, before: Stepper, after: Stepper, step: Step) {
+  require start.leads_to(before), before.steps_to(after, step)
+  claim start.leads_to(after)
 }
 
 fn check_time(time: F64, earliest: F64) fails Problem {

@@ -117,6 +117,14 @@ pub fn Cells.new(amounts: [Int], is_ring: Bool) -> Cells? {
   Cells { amounts, is_ring, starting_total: total, ledger: Ledger {}, carries }
 }
 
+// What claims mean by a cell's density: its whole units and its fractions, divided by its width.
+pub spec fn Cells.density(self, cell: Int, cell_width: F64) -> F64 {
+  require 0 <= cell < @amounts.size
+
+  fraction = F64(@carries[cell] - @carries[cell + 1]) / F64(grains_per_unit)
+  (F64(@amounts[cell]) + fraction) / cell_width
+}
+
 // A cell's amount, with the fractions that are on their way in and out.
 pub fn Cells.fractional_amount(self, cell: Int) -> F64 {
   F64(@amounts[cell]) + F64(@carries[cell] - @carries[cell + 1]) / F64(grains_per_unit)

@@ -21,6 +21,7 @@ pub spec fn is_stable(
   boundary: Boundary,
   settings: Options,
 ) -> Bool {
+  opaque
   (step.to - step.from) * step.fastest_wave <= settings.courant * settings.cell_width
     and waves.is_speed_limit(step.fastest_wave, row, law, boundary, settings.cell_width)
     and Waves(row, law, boundary, settings) returns current

@@ -62,7 +62,7 @@ spec fn all_present(
 ) -> Bool {
   (if boundary is :ends(:reservoir(density), _) { holds(density) })
     and (if boundary is :ends(_, :reservoir(density)) { holds(density) })
-    and every cell in 0..row.amounts.size { holds(density_of(row, cell, cell_width)) }
+    and every cell in 0..row.amounts.size { holds(row.density(cell, cell_width)) }
 }
 
 // Whether no cell's wave is faster than `speed`, and no reservoir's.
@@ -89,7 +89,7 @@ spec fn Waves.watches(self, row: Cells, index: Int) -> Bool {
   require 0 <= index < row.amounts.size
 
   any cell in @forced_cells {
-    cell.index == index and identical(cell.density, density_of(row, index, @cell_width))
+    cell.index == index and identical(cell.density, row.density(index, @cell_width))
   }
 }
 
@@ -119,7 +119,7 @@ pub spec fn obey_ends(flows: [Flow], boundary: Boundary, duration: F64) -> Bool 
 pub fn Waves.new(row: Cells, law: Law, boundary: Boundary, options: Options) -> Waves
     fails Problem {
   // Overflow can make the speed NaN, and then no step is taken.
-  claim if succeeds and result.fastest >= 0.0 {
+  claim if succeeds and not result.fastest.is_nan() {
     is_speed_limit(result.fastest, row, law, boundary, options.cell_width)
       and survey.is_limit_between(result.fastest, law, result.low, result.high)
   }
@@ -177,7 +177,7 @@ fn densities_with_ends(row: Cells, boundary: Boundary, cell_width: F64) -> List<
   claim if boundary is :ends(:reservoir(density), _) { identical(result[0], density) }
   claim if boundary is :ends(_, :reservoir(density)) { identical(result[result.size - 1], density) }
   claim every cell in 0..row.amounts.size {
-    identical(result[cell + 1], density_of(row, cell, cell_width))
+    identical(result[cell + 1], row.density(cell, cell_width))
   }
 
   size = row.amounts.size
