@@ -72,8 +72,17 @@ pub fn checked_flux(law: Law, density: F64) -> F64 fails Problem {
   flux
 }
 
+// Whether the law gives a wave speed at this density, and that's no faster than `speed`. A caller's
+// law may panic or loop, so claims ask it by way of this call, which the code is seen to make.
+pub spec fn is_limit_at(speed: F64, law: Law, density: F64) -> Bool {
+  checked_speed(law, density) returns wave and wave <= speed
+}
+
 // How fast a wave goes, in whichever direction.
 pub fn checked_speed(law: Law, density: F64) -> F64 fails Problem {
+  claim if succeeds { result >= 0.0 }
+  claim if succeeds { result == law.wave_speed(density).abs() }
+
   speed = law.wave_speed(density)
   if not speed.is_finite() { fail :bad_wave_speed(density) }
   speed.abs()

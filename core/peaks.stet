@@ -11,7 +11,8 @@ const narrowing_rounds = 48
 
 const golden_fraction = 0.6180339887498949
 
-pub data Point { at: F64, height: F64 }
+pub type Height = F64 where not it.is_nan()
+pub data Point { at: F64, height: Height }
 
 // The places that claims say are looked at, for `part` from 0 to 64.
 pub spec fn place(low: F64, high: F64, part: Int) -> F64 {
@@ -21,7 +22,8 @@ pub spec fn place(low: F64, high: F64, part: Int) -> F64 {
 }
 
 // Calls `f` at evenly spaced places from `low` to `high`.
-pub fn sample(low: F64, high: F64, f: fn(F64) -> F64 fails Problem) -> List<Point> fails Problem {
+pub fn sample(low: F64, high: F64, f: fn(F64) -> Height fails Problem) -> List<Point>
+    fails Problem {
   claim if succeeds {
     result.size == 65 and every part, point in result {
       f(place(low, high, part)) returns height and identical(point.height, height)
@@ -41,15 +43,9 @@ spec fn reach(peaks: [Point], height: F64) -> Bool {
 
 // Returns the local maxima from `low` to `high`, including any at the ends. It never calls `f`
 // outside that range, where a law may not be defined.
-pub fn find(low: F64, high: F64, f: fn(F64) -> F64 fails Problem) -> List<Point> fails Problem {
-  spec gives_numbers = every at: F64 {
-    if f(at) returns height { not height.is_nan() }
-  }
-
-  claim if succeeds and gives_numbers { result.all(peak => not peak.height.is_nan()) }
-
+pub fn find(low: F64, high: F64, f: fn(F64) -> Height fails Problem) -> List<Point> fails Problem {
   // At none of the places is `f` higher than the highest peak.
-  claim if succeeds and gives_numbers and low != high {
+  claim if succeeds and low != high {
     every part in 0..=64 {
       f(place(low, high, part)) returns height and reach(result, height)
     }
@@ -59,12 +55,11 @@ pub fn find(low: F64, high: F64, f: fn(F64) -> F64 fails Problem) -> List<Point>
   samples = sample(low, high, f)
   var peaks = List<Point>()
   for part, here in samples {
-    invariant if samples.all(point => not point.height.is_nan()) {
-      every done in 0..part {
-        reach(peaks, samples[done].height)
-          or (part <= parts
-            and samples[done].height <= samples[part - 1].height < samples[part].height)
-      }
+    // Each sample so far is no higher than a peak, or is on the way up to the next one.
+    invariant every done in 0..part {
+      reach(peaks, samples[done].height)
+        or (part <= parts
+          and samples[done].height <= samples[part - 1].height < samples[part].height)
     }
 
     before = samples[max(part - 1, 0)]
@@ -79,7 +74,7 @@ pub fn find(low: F64, high: F64, f: fn(F64) -> F64 fails Problem) -> List<Point>
 
 // A golden-section search. A tie goes to the lower density, since laws tend to be flat above some
 // greatest one.
-fn narrow(low: F64, high: F64, f: fn(F64) -> F64 fails Problem) -> Point fails Problem {
+fn narrow(low: F64, high: F64, f: fn(F64) -> Height fails Problem) -> Point fails Problem {
   var from = low, to = high
   var lower = probe(to, from, f), upper = probe(from, to, f)
   for _ in 0..narrowing_rounds {
@@ -97,7 +92,7 @@ fn narrow(low: F64, high: F64, f: fn(F64) -> F64 fails Problem) -> Point fails P
   higher(lower, upper)
 }
 
-fn probe(from: F64, toward: F64, f: fn(F64) -> F64 fails Problem) -> Point fails Problem {
+fn probe(from: F64, toward: F64, f: fn(F64) -> Height fails Problem) -> Point fails Problem {
   at = from + (toward - from) * golden_fraction
   Point { at, height: f(at) }
 }

@@ -1,6 +1,6 @@
 // What a law does over the range of densities that's present.
 
-import ./law { Law, checked_flux, checked_speed }
+import ./law { Law, checked_flux, checked_speed, is_limit_at }
 import ./peaks { Point }
 import ./problem { Problem }
 
@@ -57,8 +57,7 @@ pub fn Survey.flux_across(self, left: State, right: State) -> F64 {
 
 // Whether no wave is faster than `speed`, at 65 evenly spaced densities from `low` to `high`.
 pub spec fn is_limit_between(speed: F64, law: Law, low: F64, high: F64) -> Bool {
-  low == high
-    or every part in 0..=64 { law.wave_speed(peaks.place(low, high, part)).abs() <= speed }
+  low == high or every part in 0..=64 { is_limit_at(speed, law, peaks.place(low, high, part)) }
 }
 
 pub fn fastest_between(law: Law, low: F64, high: F64) -> F64 fails Problem {

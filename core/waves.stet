@@ -7,7 +7,7 @@
 
 import ./boundary { Boundary }
 import ./cells { Cells, Flow }
-import ./law { Law, checked_flux, checked_speed }
+import ./law { Law, checked_flux, checked_speed, is_limit_at }
 import ./limiter { Limiter }
 import ./options { Options }
 import ./problem { Problem }
@@ -73,7 +73,7 @@ pub spec fn is_speed_limit(
   boundary: Boundary,
   cell_width: F64,
 ) -> Bool {
-  all_present(row, boundary, cell_width, density => law.wave_speed(density).abs() <= speed)
+  all_present(row, boundary, cell_width, density => is_limit_at(speed, law, density))
 }
 
 // Whether the range leaves out no density that's present, and each cell beside a closed or fed end
@@ -204,11 +204,17 @@ fn range_of(densities: [F64]) -> (F64, F64) {
 
 fn fastest_at(law: Law, densities: [F64]) -> F64 fails Problem {
   claim if succeeds {
-    every density in densities { law.wave_speed(density).abs() <= result }
+    every density in densities { is_limit_at(result, law, density) }
   }
 
   var fastest = 0.0
-  for density in densities { fastest = max(fastest, checked_speed(law, density)) }
+  for at, density in densities {
+    // The prover doesn't find this by itself for every law.
+    invariant fastest >= 0.0 and every done in 0..at { is_limit_at(fastest, law, densities[done]) }
+
+    fastest = max(fastest, checked_speed(law, density))
+  }
+
   fastest
 }
 
