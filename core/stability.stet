@@ -116,6 +116,9 @@ fn fastest_started(current: Waves, law: Law, unit: F64, duration: F64) -> F64 fa
     is_limit_beyond(result, current, law, unit, lowest, highest)
   }
 
+  // No shorter step would help if a reservoir is past the count already.
+  if current.high / unit > F64(Int.max_value()) { fail :too_many_units }
+
   (low, high) = current.range_after(duration)
   if not (high / unit <= F64(Int.max_value())) { return F64.infinity() }
 

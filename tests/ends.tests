@@ -84,6 +84,11 @@ test "a feed that would overflow the count fails" {
   expect pipe.advance_to(1e30) fails :too_many_units
 }
 
+test "a reservoir that's too dense to count is refused for that reason" {
+  var pipe = Stepper([0], Law.drift(1.0), :ends(:reservoir(each(1e19, 1e300)), :open))
+  expect pipe.advance_to(1.0) fails :too_many_units
+}
+
 test "sediment settles into a bed that's never overpacked" {
   var column = Stepper(List.filled(20, 150), Law.sediment(1.0, 600.0, 1.5), tank)
   while column.step_toward(400.0) is not none {
