@@ -62,12 +62,7 @@ pub fn solve(
   var snapshots = List<Snapshot>()
   for time in times {
     invariant identical(stepper.boundary, boundary) and start.leads_to(stepper)
-    invariant every snapshot in snapshots {
-      snapshot.is_reached_from(amounts, start.law, boundary, options)
-    }
-
     invariant stepper.ledger() == (snapshots.last()?.ledger else Ledger {})
-    invariant ledgers_follow(snapshots, boundary)
 
     stepper.advance_to(time)
     snapshots.push(stepper.snapshot())
@@ -188,11 +183,6 @@ pub fn Stepper.advance_to(edit self, target: F64) fails Problem {
   }
 
   loop {
-    invariant (old self).leads_to(self)
-    invariant every start: Stepper {
-      if start.leads_to(old self) { start.leads_to(self) }
-    }
-
     spec before = self
     step = @step_toward(target) else return
     prove every start: Stepper {

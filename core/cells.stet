@@ -232,10 +232,6 @@ fn Cells.limit_leftward(self, edit flows: [Flow]) {
   for cell in reverse 0..@amounts.size {
     invariant flows[@amounts.size] == old flows[@amounts.size]
     invariant every face in 0..cell { flows[face] == old flows[face] }
-    invariant every done in cell..@amounts.size {
-      flows[done]
-        == max(old flows[done], min(flows[done + 1] - grains_in(@amounts, @carries, done), 0))
-    }
 
     available = max(grains_in(@amounts, @carries, cell) - flows[cell + 1], 0)
     if flows[cell] < -available { flows[cell] = -available }

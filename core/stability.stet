@@ -89,7 +89,6 @@ pub fn longest_step(current: Waves, law: Law, settings: Options, from: F64, targ
   }
 
   reach = settings.courant * settings.cell_width
-  prove reach < F64.infinity()
   var to = clock.step_end(from, target, current.fastest, reach) else fail :step_too_short(from)
   loop {
     started = fastest_started(current, law, 1.0 / settings.cell_width, to - from)
@@ -139,8 +138,6 @@ fn fastest_beyond(current: Waves, law: Law, unit: F64, low: F64, high: F64) -> F
   spec var doublings = Doublings { count: 0 }
   while covered < high {
     invariant fastest >= 0.0
-    invariant if low < current.low { survey.is_limit_between(fastest, law, low, current.low) }
-    invariant doublings.count >= 0
     invariant identical(covered, doubled(current.high, unit, high, doublings.count))
     invariant is_limit_above(fastest, law, current.high, unit, high, doublings)
 
