@@ -79,8 +79,9 @@ fn standstill(_density: F64) -> F64 { 0.0 }
 test "a law that understates its wave speed still gets stable steps" {
   honest = Law.drift(1.0)
   careless = Law { ..honest, wave_speed: standstill }
-  expected = after(jump(full, 0, 40), honest, open, 10.0, Options {})
-  for cell, amount in after(jump(full, 0, 40), careless, open, 10.0, Options {}) {
+  options = Options { cell_width: each(1.0, 0.7, 2.5) }
+  expected = after(jump(full, 0, 40), honest, open, 10.0, options)
+  for cell, amount in after(jump(full, 0, 40), careless, open, 10.0, options) {
     expect (amount - expected[cell]).abs() <= 1
   }
 }
