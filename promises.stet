@@ -98,7 +98,9 @@ pub spec fn Stepper.steps_to(self, after: Stepper, step: Step) -> Bool {
 // Whether `after` has all that the law and the ends move in `step`, down to the last fraction, but
 // for what an emptied cell couldn't give. Its ledger has what crossed each end in each direction.
 pub spec fn Stepper.flows_into(self, after: Stepper, step: Step) -> Bool {
-  Waves(@row, @law, @boundary, @options) returns current
+  // `returns _` makes this false, and not undefined, if a caller's law panics.
+  Waves(@row, @law, @boundary, @options) returns _
+    and Waves(@row, @law, @boundary, @options) returns current
     and current.flows(step.to - step.from) returns wanted
     and waves.obey_ends(wanted, @boundary, step.to - step.from)
     and after.row.follows(@row, wanted)

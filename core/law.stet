@@ -72,10 +72,10 @@ pub fn checked_flux(law: Law, density: F64) -> F64 fails Problem {
   flux
 }
 
-// Whether the law gives a wave speed at this density, and that's no faster than `speed`. A caller's
-// law may panic or loop, so claims ask it by way of this call, which the code is seen to make.
+// Whether the wave at this density is no faster than `speed`. A caller's law may panic or loop
+// there, which would stop the step too, and a term of a claim needs a value even so.
 pub spec fn is_limit_at(speed: F64, law: Law, density: F64) -> Bool {
-  checked_speed(law, density) returns wave and wave <= speed
+  if law.wave_speed(density) returns wave { wave.abs() <= speed }
 }
 
 // How fast a wave goes, in whichever direction.

@@ -22,8 +22,11 @@ pub spec fn is_stable(
   settings: Options,
 ) -> Bool {
   opaque
+
+  // `returns _` makes this false, and not undefined, if a caller's law panics.
   (step.to - step.from) * step.fastest_wave <= settings.courant * settings.cell_width
     and waves.is_speed_limit(step.fastest_wave, row, law, boundary, settings.cell_width)
+    and Waves(row, law, boundary, settings) returns _
     and Waves(row, law, boundary, settings) returns current
     and current.covers(row, boundary, settings.cell_width)
     and survey.is_limit_between(step.fastest_wave, law, current.low, current.high)

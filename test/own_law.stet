@@ -20,7 +20,8 @@ fn measured_flux(density: F64, fluxes: List<F64>) -> F64 {
 
 fn measured_slope(density: F64, fluxes: List<F64>) -> F64 {
   below = measurement_below(density)
-  fluxes[below + 1] - fluxes[below]
+  above = fluxes.get(below + 1) else panic("this density wasn't measured")
+  above - fluxes[below]
 }
 
 fn measurement_below(density: F64) -> Int {
