@@ -6,6 +6,10 @@ import ./problem { Problem }
 // Two peaks that are closer than one of these parts of the range may be taken for one.
 const parts = 64
 
+// One dense cell can stretch the range until all that a law does lies in its first part. So the
+// lowest parts get more samples, each this many times as high as the one before.
+const growth = 1.2
+
 // Each round leaves 62% of the bracket, so these leave a ten-billionth of it.
 const narrowing_rounds = 48
 
@@ -21,50 +25,57 @@ pub spec fn place(low: F64, high: F64, part: Int) -> F64 {
   if part == 0 { low } else if part == 64 { high } else { low + (high - low) * (F64(part) / 64.0) }
 }
 
-// Calls `f` at evenly spaced places from `low` to `high`.
-pub fn sample(low: F64, high: F64, f: fn(F64) -> Height fails Problem) -> List<Point>
+// Calls `f` from `low` to `high`, in order: at the evenly spaced places, and between any two that
+// are far apart for their size, as far down as `finest`.
+pub fn sample(low: F64, high: F64, finest: F64, f: fn(F64) -> Height fails Problem) -> List<Point>
     fails Problem {
   claim if succeeds {
-    result.size == 65 and every part, point in result {
-      f(place(low, high, part)) returns height and identical(point.height, height)
-    }
-  }
-
-  List.filled_by(parts + 1, part => {
-    between = low + (high - low) * (F64(part) / F64(parts))
-    at = if part == 0 { low } else if part == parts { high } else { between }
-    Point { at, height: f(at) }
-  })
-}
-
-spec fn reach(peaks: [Point], height: F64) -> Bool {
-  any peak in peaks { height <= peak.height }
-}
-
-// Returns the local maxima from `low` to `high`, including any at the ends. It never calls `f`
-// outside that range, where a law may not be defined.
-pub fn find(low: F64, high: F64, f: fn(F64) -> Height fails Problem) -> List<Point> fails Problem {
-  // At none of the places is `f` higher than the highest peak.
-  claim if succeeds and low != high {
     every part in 0..=64 {
       f(place(low, high, part)) returns height and reach(result, height)
     }
   }
 
-  if low == high { return [Point { at: low, height: f(low) }] }
-  samples = sample(low, high, f)
-  var peaks = List<Point>()
-  for part, here in samples {
-    // Each sample so far is no higher than a peak, or is on the way up to the next one.
-    invariant every done in 0..part {
-      reach(peaks, samples[done].height)
-        or (part <= parts
-          and samples[done].height <= samples[part - 1].height < samples[part].height)
+  var samples: List<Point> = [Point { at: low, height: f(low) }]
+  for part in 1..parts + 1 {
+    at = if part == parts { high } else { low + (high - low) * (F64(part) / F64(parts)) }
+
+    // These stop well short of `at`, since a tie between two close samples would pass for a peak.
+    var extra = max(samples[samples.size - 1].at * growth, finest)
+    while extra * growth < at {
+      samples.push(Point { at: extra, height: f(extra) })
+      extra *= growth
     }
 
-    before = samples[max(part - 1, 0)]
-    after = samples[min(part + 1, parts)]
-    if (part == 0 or here.height > before.height) and here.height >= after.height {
+    samples.push(Point { at, height: f(at) })
+  }
+
+  samples
+}
+
+spec fn reach(points: [Point], height: F64) -> Bool {
+  any point in points { height <= point.height }
+}
+
+// Returns the local maxima that these samples of `f` lead to, including any at the ends. It never
+// calls `f` outside their range, where a law may not be defined.
+pub fn find(samples: [Point], f: fn(F64) -> Height fails Problem) -> List<Point> fails Problem {
+  // No sample is higher than the highest peak.
+  claim if succeeds {
+    every point in samples { reach(result, point.height) }
+  }
+
+  var peaks = List<Point>()
+  for at, here in samples {
+    // Each sample so far is no higher than a peak, or is on the way up to the next one.
+    invariant every done in 0..at {
+      reach(peaks, samples[done].height)
+        or (at < samples.size
+          and samples[done].height <= samples[at - 1].height < samples[at].height)
+    }
+
+    before = samples[max(at - 1, 0)]
+    after = samples[min(at + 1, samples.size - 1)]
+    if (at == 0 or here.height > before.height) and here.height >= after.height {
       peaks.push(higher(here, narrow(before.at, after.at, f)))
     }
   }

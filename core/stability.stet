@@ -134,9 +134,12 @@ fn fastest_started(current: Waves, law: Law, unit: F64, duration: F64) -> F64 fa
 fn fastest_beyond(current: Waves, law: Law, unit: F64, low: F64, high: F64) -> F64 fails Problem {
   claim if succeeds { is_limit_beyond(result, current, law, unit, low, high) }
 
-  var fastest = if low < current.low { survey.fastest_between(law, low, current.low) } else { 0.0 }
+  var fastest = 0.0
+  if low < current.low {
+    fastest = survey.fastest_between(law, low, current.low, unit)
+  }
 
-  // One survey of a vast range could miss all that the law does, so it's taken in doublings.
+  // A step that's far too long leads to a vast range, so each doubling gets a survey of its own.
   var covered = current.high
   spec var doublings = Doublings { count: 0 }
   while covered < high {
@@ -145,7 +148,7 @@ fn fastest_beyond(current: Waves, law: Law, unit: F64, low: F64, high: F64) -> F
     invariant is_limit_above(fastest, law, current.high, unit, high, doublings)
 
     next = min(2.0 * covered + unit, high)
-    fastest = max(fastest, survey.fastest_between(law, covered, next))
+    fastest = max(fastest, survey.fastest_between(law, covered, next, unit))
     covered = next
     spec doublings = Doublings { count: doublings.count + 1 }
   }

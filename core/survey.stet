@@ -9,19 +9,33 @@ pub data State { density: F64, flux: F64 }
 // The crests and troughs are those of the flux, which inflects if it curves both up and down.
 pub type Survey { crests: List<Point>, troughs: List<Point>, pub readonly inflects: Bool }
 
-pub fn Survey.new(law: Law, low: F64, high: F64) -> Survey fails Problem {
-  crests = peaks.find(low, high, density => checked_flux(law, density))
-  depths = peaks.find(low, high, density => -checked_flux(law, density))
-  troughs = depths.map(depth => Point { at: depth.at, height: -depth.height })
-  samples = peaks.sample(low, high, density => checked_flux(law, density))
-  Survey { crests, troughs, inflects: curves_both_ways(samples) }
+// The closer samples go down to this part of a unit in a cell, since a jammed cell may hold less
+// than one.
+const finest_part = 0.001
+
+// Here and below, `unit` is the density of a single unit.
+pub fn Survey.new(law: Law, low: F64, high: F64, unit: F64) -> Survey fails Problem {
+  samples = peaks.sample(low, high, finest_part * unit, density => checked_flux(law, density))
+  crests = peaks.find(samples, density => checked_flux(law, density))
+  depths = peaks.find(upside_down(samples), density => -checked_flux(law, density))
+  Survey { crests, troughs: upside_down(depths), inflects: curves_both_ways(samples) }
+}
+
+fn upside_down(points: [Point]) -> List<Point> {
+  points.map(point => Point { at: point.at, height: -point.height })
 }
 
 fn curves_both_ways(samples: [Point]) -> Bool {
-  fluxes = samples.map(sample => sample.height)
   rounding = rounding_in(samples)
-  bends = List.filled_by(fluxes.size - 2, i => fluxes[i] - 2.0 * fluxes[i + 1] + fluxes[i + 2])
-  bends.any(bend => bend > rounding) and bends.any(bend => bend < -rounding)
+  bends = List.filled_by(samples.size - 2, i => bend(samples[i], samples[i + 1], samples[i + 2]))
+  bends.any(size => size > rounding) and bends.any(size => size < -rounding)
+}
+
+// Twice the height by which the line from `before` to `after` passes above `here`.
+fn bend(before: Point, here: Point, after: Point) -> F64 {
+  if before.at == after.at { return 0.0 }
+  share = (here.at - before.at) / (after.at - before.at)
+  2.0 * (before.height + share * (after.height - before.height) - here.height)
 }
 
 // More than rounding could add to a flux. The density is rounded too, and that's the larger part
@@ -57,13 +71,14 @@ pub fn Survey.flux_across(self, left: State, right: State) -> F64 {
 
 // Whether no wave is faster than `speed`, at 65 evenly spaced densities from `low` to `high`.
 pub spec fn is_limit_between(speed: F64, law: Law, low: F64, high: F64) -> Bool {
-  low == high or every part in 0..=64 { is_limit_at(speed, law, peaks.place(low, high, part)) }
+  every part in 0..=64 { is_limit_at(speed, law, peaks.place(low, high, part)) }
 }
 
-pub fn fastest_between(law: Law, low: F64, high: F64) -> F64 fails Problem {
+pub fn fastest_between(law: Law, low: F64, high: F64, unit: F64) -> F64 fails Problem {
   claim if succeeds { result >= 0.0 and is_limit_between(result, law, low, high) }
 
-  found = peaks.find(low, high, density => checked_speed(law, density))
+  samples = peaks.sample(low, high, finest_part * unit, density => checked_speed(law, density))
+  found = peaks.find(samples, density => checked_speed(law, density))
   var fastest = 0.0
   for at, peak in found {
     invariant fastest >= 0.0 and every done in 0..at { found[done].height <= fastest }

@@ -1,5 +1,5 @@
 fn across(law: Law, left: F64, right: F64) -> F64 {
-  Survey(law, 0.0, 10.0).flux_across(
+  Survey(law, 0.0, 10.0, 1.0).flux_across(
     State { density: left, flux: law.flux(left) },
     State { density: right, flux: law.flux(right) },
   )
@@ -22,20 +22,20 @@ test "traffic flows at the lesser of what one cell can send and the next can tak
 test "the fastest wave can lie between two slower densities" {
   // The wave speed is (1 - d)(1 - 3d), which is 0 at 1/3 and at 1, and -1/3 halfway.
   law = Law.sediment(1.0, 1.0, 2.0)
-  expect (fastest_between(law, 1.0 / 3.0, 1.0) - 1.0 / 3.0).abs() < 1e-12
-  expect fastest_between(law, 0.0, 1.0) == 1.0
+  expect (fastest_between(law, 1.0 / 3.0, 1.0, 1.0) - 1.0 / 3.0).abs() < 1e-12
+  expect fastest_between(law, 0.0, 1.0, 1.0) == 1.0
 }
 
 test "only a flux that curves both ways inflects" {
-  expect not Survey(Law.drift(0.3), 0.1, 7.0).inflects
-  expect not Survey(Law.traffic(each(1.0, -1.0), 10.0), 0.0, 10.0).inflects
+  expect not Survey(Law.drift(0.3), 0.1, 7.0, 1.0).inflects
+  expect not Survey(Law.traffic(each(1.0, -1.0), 10.0), 0.0, 10.0, 1.0).inflects
 
   // This one inflects at 2/3.
   law = Law.sediment(1.0, 1.0, 2.0)
-  expect Survey(law, 0.5, 0.8).inflects
-  expect not Survey(law, 0.0, 0.6).inflects and not Survey(law, 0.7, 1.0).inflects
+  expect Survey(law, 0.5, 0.8, 1.0).inflects
+  expect not Survey(law, 0.0, 0.6, 1.0).inflects and not Survey(law, 0.7, 1.0, 1.0).inflects
 }
 
 test "rounding isn't taken for a bend close to a jam, where the flux is nearly 0" {
-  expect not Survey(Law.traffic(1.0, 1e9), 1e9 - each(0.0, 1.0, 7.0, 300.0), 1e9).inflects
+  expect not Survey(Law.traffic(1.0, 1e9), 1e9 - each(0.0, 1.0, 7.0, 300.0), 1e9, 1.0).inflects
 }

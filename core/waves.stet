@@ -136,7 +136,8 @@ pub fn Waves.new(row: Cells, law: Law, boundary: Boundary, options: Options) -> 
   size = row.amounts.size
   densities = densities_with_ends(row, boundary, cell_width)
   (low, high) = range_of(densities)
-  surveyed = Survey(law, low, high)
+  unit = 1.0 / cell_width
+  surveyed = Survey(law, low, high, unit)
   var faces = List.filled(size + 3, Face {})
   var fastest_jump = 0.0
   var left = State { density: densities[0], flux: checked_flux(law, densities[0]) }
@@ -165,7 +166,7 @@ pub fn Waves.new(row: Cells, law: Law, boundary: Boundary, options: Options) -> 
     }
   }
 
-  fastest_inside = max(survey.fastest_between(law, low, high), fastest_jump)
+  fastest_inside = max(survey.fastest_between(law, low, high, unit), fastest_jump)
   fastest = max(fastest_at(law, densities), fastest_inside)
   limiter = options.limiter else Limiter.suited_to(surveyed.inflects)
   Waves { faces, forced_cells, is_ring: row.is_ring, limiter, cell_width, low, high, fastest }

@@ -78,17 +78,37 @@ fn limited(limiter: Limiter, upwind: F64, here: F64) -> F64 {
   }
 }
 
-// The default is minmod while the flux curves both ways, as seen in 64 parts of the present range.
+// The densities at which README.md says that a law is sampled.
+fn Model.places(self, low: F64, high: F64) -> List<F64> {
+  var places = List.filled_by(65, part => low + (high - low) * F64(part) / 64.0)
+  for part in 0..64 {
+    first = max(1.2 * places[part], 0.001 / @setup.cell_width())
+    for step in 0..300 {
+      if first * F64(1.2).powi(step + 1) >= places[part + 1] { break }
+      places.push(first * F64(1.2).powi(step))
+    }
+  }
+
+  places.sorted()
+}
+
+// The default is minmod while the flux curves both ways, as seen at those places.
 fn Model.limiter(self, boundary: Boundary) -> Limiter {
   if @setup.limiter is some(chosen) { return chosen }
   present = List.filled_by(@amounts.size + 2, cell => @density(boundary, cell - 1)).sorted()
   low = present[0]
   high = present[present.size - 1]
   if low == high { return :monotonized_central }
-  fluxes = List.filled_by(65, part => @law.flux(low + (high - low) * F64(part) / 64.0))
-  slope = (fluxes[64] - fluxes[0]) / (high - low)
-  noise = 1e-12 * max(slope.abs() * high, fluxes.map(flux => flux.abs()).sorted()[64])
-  bends = List.filled_by(63, at => fluxes[at] + fluxes[at + 2] - 2.0 * fluxes[at + 1])
+  places = @places(low, high)
+  fluxes = places.map(density => @law.flux(density))
+  slope = (@law.flux(high) - @law.flux(low)) / (high - low)
+  largest = fluxes.map(flux => flux.abs()).sorted()[fluxes.size - 1]
+  noise = 1e-12 * max(slope.abs() * high, largest)
+  bends = List.filled_by(places.size - 2, at => {
+    (near, far) = (places[at + 1] - places[at], places[at + 2] - places[at + 1])
+    2.0 * ((far * fluxes[at] + near * fluxes[at + 2]) / (near + far) - fluxes[at + 1])
+  })
+
   curves_both_ways = bends.any(bend => bend > noise) and bends.any(bend => bend < -noise)
   if curves_both_ways { :minmod } else { :monotonized_central }
 }
