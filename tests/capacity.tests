@@ -8,7 +8,9 @@ fn expect_no_wiggles(start: [Int], take law: Law, boundary: Boundary, target: F6
   high = start.max() else panic("there's a cell")
   var road = Stepper(start, law, boundary)
   while road.steps < 300 and road.step_toward(target) is not none {
-    expect road.amounts().all(amount => low - slack <= amount <= high + slack)
+    // Nothing holds the level between open ends, so it drifts by the last digit of what has passed.
+    allowed = slack + road.ledger().outflow() / 1_000_000_000_000_000
+    expect road.amounts().all(amount => low - allowed <= amount <= high + allowed)
   }
 }
 
@@ -22,4 +24,34 @@ test "a ring at capacity runs on, though more goes round it than an Int can coun
   var road = Stepper(List.filled(2, 50_000_000_000_000), Law.traffic(1.0, 1e14), :ring)
   road.advance_to(400_000.0)
   expect road.amounts() == List.filled(2, 50_000_000_000_000)
+}
+
+// A row within `spread` digits of the crest, where a cell holds a count of `magnitude` digits.
+data NearCrest {
+  offsets: [i8; 5],
+  spread: Int where 0 <= it <= 9,
+  magnitude: Int where 3 <= it <= 16,
+  is_road: Bool,
+  runs_left: Bool,
+  is_ring: Bool,
+  time_digits: Int where 0 <= it <= 20,
+}
+
+test "no row near the crest grows wiggles, whatever its size and however long it runs" (
+  row: NearCrest,
+) {
+  crest = 10.pow(row.magnitude)
+  start =
+    row.offsets.map(offset => crest + Int(offset) * 10.pow(min(row.spread, row.magnitude - 3)))
+  speed = if row.runs_left { -1.3 } else { 0.7 }
+  law = if row.is_road {
+    Law.traffic(speed, 2.0 * F64(crest))
+  } else {
+    Law.sediment(speed, 5.65 * F64(crest), 4.65)
+  }
+
+  // A float has about 16 digits, so a larger count is itself rounded.
+  slack = 1 + crest / 500_000_000_000_000
+  boundary = if row.is_ring { Boundary.ring } else { :ends(:open, :open) }
+  expect_no_wiggles(start, law, boundary, F64(10.0).powi(row.time_digits), slack)
 }
