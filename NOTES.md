@@ -10,7 +10,7 @@
 3. No step is longer than the fastest current wave allows.
 4. Each snapshot is taken at exactly the time that I asked for.
 5. A flow of less than one unit a step still arrives, because its fractions are carried forward.
-6. A shock stays sharp, moves at the right speed and grows no wiggles beyond a unit of rounding.
+6. A shock stays sharp, moves at the right speed and grows no wiggles beyond rounding, which is one unit until counts come near 10^15.
 7. Each end's inflow and outflow are what crossed it in that direction. They never fall, and nothing crosses a closed end.
 8. A flow is cut only if the cell that it leaves would otherwise go negative.
 9. A run keeps the law and options that I passed, and only `set_ends` changes its ends.
@@ -18,7 +18,8 @@
 ## Other rules that a user would notice
 - Times must be finite, at least 0 and in order. They may repeat, and `solve` checks them all before it takes a step.
 - A requested time ends a step, so asking for more snapshots can change the later ones slightly.
-- There's no limit on the number of steps. With no waves at all, one step goes straight to the requested time.
+- There's no limit on the number of steps. With no waves and no flux, one step goes straight to the requested time.
+- However slow the waves are, a step is cut short before the law's flux would carry more than 2^48 units, or one and a half times the fullest cell if that's more. So a road at capacity takes more than one step to reach a very distant time.
 - The total, the whole inflow, the whole outflow, a cell's worth of a reservoir and one step's flow across a face must each fit in an Int, or the step fails.
 - A unit crosses a face once half of it is due. A flow is measured to 2^-52 of a unit in each step.
 - A ring's ledger stays empty, and a ring can't be given ends.

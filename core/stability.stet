@@ -92,7 +92,8 @@ pub fn longest_step(current: Waves, law: Law, settings: Options, from: F64, targ
   }
 
   reach = settings.courant * settings.cell_width
-  var to = clock.step_end(from, target, current.fastest, reach) else fail :step_too_short(from)
+  speed = max(current.fastest, speed_for_precision(current, settings.cell_width))
+  var to = clock.step_end(from, target, speed, reach) else fail :step_too_short(from)
   loop {
     started = fastest_started(current, law, 1.0 / settings.cell_width, to - from)
     fastest_wave = max(current.fastest, started)
@@ -107,6 +108,16 @@ pub fn longest_step(current: Waves, law: Law, settings: Options, from: F64, targ
     half = clock.step_end(from, to, 2.0, to - from) else fail :step_too_short(from)
     to = max(clock.step_end(from, to, fastest_wave, reach) else half, half)
   }
+}
+
+// The last bit of a flow of this many units is worth a sixteenth of a unit.
+const largest_precise_flow = F64(1 << 48)
+
+// At the crest of the flux, waves barely move while the flow is at its greatest, so a stable step
+// could carry so much that rounding would roughen the row. A step that allows for this speed
+// carries no more than is precise, or than one and a half times the fullest cell if that's more.
+fn speed_for_precision(current: Waves, cell_width: F64) -> F64 {
+  current.largest_flux / max(largest_precise_flow / cell_width, 1.5 * current.high)
 }
 
 // The fastest wave among the densities that a step would newly reach, or infinity if it would go

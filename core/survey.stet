@@ -49,6 +49,14 @@ fn rounding_in(samples: [Point]) -> F64 {
   1e-12 * largest
 }
 
+// The greatest flux in either direction.
+pub fn Survey.largest_flux(self) -> F64 {
+  var largest = 0.0
+  for crest in @crests { largest = max(largest, crest.height) }
+  for trough in @troughs { largest = max(largest, -trough.height) }
+  largest
+}
+
 // Godunov's flux, which is the exact flow across a jump between two states. It's the least flux on
 // the way up from the left density to the right one, or the greatest on the way down.
 pub fn Survey.flux_across(self, left: State, right: State) -> F64 {

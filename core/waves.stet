@@ -47,6 +47,9 @@ pub type Waves {
   pub readonly low: F64,
   pub readonly high: F64,
   pub readonly fastest: F64,
+
+  // The greatest flux in that range, in either direction.
+  pub readonly largest_flux: F64,
 }
 
 fn density_of(row: Cells, cell: Int, cell_width: F64) -> F64 {
@@ -169,7 +172,17 @@ pub fn Waves.new(row: Cells, law: Law, boundary: Boundary, options: Options) -> 
   fastest_inside = max(survey.fastest_between(law, low, high, unit), fastest_jump)
   fastest = max(fastest_at(law, densities), fastest_inside)
   limiter = options.limiter else Limiter.suited_to(surveyed.inflects)
-  Waves { faces, forced_cells, is_ring: row.is_ring, limiter, cell_width, low, high, fastest }
+  Waves {
+    faces,
+    forced_cells,
+    is_ring: row.is_ring,
+    limiter,
+    cell_width,
+    low,
+    high,
+    fastest,
+    largest_flux: surveyed.largest_flux(),
+  }
 }
 
 // The cells' densities, with one more beyond each end.
