@@ -30,6 +30,12 @@ test "a pump draws out only what there is" {
   expect pipe.ledger().left.outflow == 7 and pipe.ledger().right.outflow == 2
 }
 
+test "a pump that asks for more than an Int can count still draws what there is" {
+  pipe = Boundary.ends(:feed(each(-1e18, -1e300)), :closed)
+  run = flowstep.solve([5, 5, 5], Law.drift(0.0), pipe, [100.0])
+  expect run.snapshots[0].amounts == [0, 5, 5] and run.ledger.outflow() == 5
+}
+
 test "a feed's rate must be finite" {
   expect Stepper(
     [1],
