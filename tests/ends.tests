@@ -1,6 +1,6 @@
 // Ends that set their own flow, and so can start waves that no cell holds yet.
 
-import flowstep { Boundary, Crossings, Law, Ledger, Options, Stepper }
+import flowstep { Boundary, Crossings, End, Law, Ledger, Options, Solution, Stepper }
 
 const tank = Boundary.ends(:closed, :closed)
 
@@ -34,6 +34,41 @@ test "a pump that asks for more than an Int can count still draws what there is"
   pipe = Boundary.ends(:feed(each(-1e18, -1e300)), :closed)
   run = flowstep.solve([5, 5, 5], Law.drift(0.0), pipe, [100.0])
   expect run.snapshots[0].amounts == [0, 5, 5] and run.ledger.outflow() == 5
+}
+
+// A pump's rate is 2 to the power of `strength`, and the time is 2 to the power of `wait`.
+data Pumping {
+  held: Int where it >= 0,
+  strength: Int where 0 <= it <= 1023,
+  wait: Int where 0 <= it <= 70,
+  is_at_left: Bool,
+}
+
+test "a pump of any strength draws what it asks for, or else all that there is" (case: Pumping) {
+  pump = End.feed(-F64(2.0).powi(case.strength))
+  ends = if case.is_at_left { Boundary.ends(pump, :closed) } else { :ends(:closed, pump) }
+  var pipe = Stepper([case.held], Law.drift(0.0), ends)
+  pipe.advance_to(F64(2.0).powi(case.wait))
+
+  power = case.strength + case.wait
+  drawn = if power < 63 { min(1 << power, case.held) } else { case.held }
+  expect pipe.amounts() == [case.held - drawn] and pipe.ledger().outflow() == drawn
+}
+
+test "once a pump keeps its cell dry, a stronger one makes no difference" (
+  counts: [u8; 4],
+  extra_digits: u8,
+  is_at_left: Bool,
+) {
+  start = counts.map(count => Int(count))
+  law = each(Law.drift(-0.6), Law.traffic(1.0, 256.0), Law.sediment(1.0, 256.0, 2.5))
+  var runs = List<Solution>()
+  for rate in [-1e15, -1e15 * F64(10.0).powi(extra_digits)] {
+    ends = if is_at_left { Boundary.ends(:feed(rate), :open) } else { :ends(:open, :feed(rate)) }
+    runs.push(flowstep.solve(start, law, ends, [1.0, 7.0]))
+  }
+
+  expect runs[0] == runs[1]
 }
 
 test "a feed's rate must be finite" {
