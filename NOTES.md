@@ -20,7 +20,7 @@
 - A requested time ends a step, so asking for more snapshots can change the later ones slightly.
 - There's no limit on the number of steps. With no waves and no flux, one step goes straight to the requested time.
 - However slow the waves are, a step is cut short before the law's flux would carry more than 2^48 units, or one and a half times the fullest cell if that's more. So a road at capacity takes more than one step to reach a very distant time.
-- The total, the whole inflow, the whole outflow, a cell's worth of a reservoir and one step's flow across a face must each fit in an Int, or the step fails.
+- The total, the whole inflow, the whole outflow, a cell's worth of a reservoir and one step's flow across a face must each fit in an Int, or the step fails. A pump may ask for any amount, since only what it gets is counted.
 - A unit crosses a face once half of it is due. A flow is measured to 2^-52 of a unit in each step.
 - A ring's ledger stays empty, and a ring can't be given ends.
 - If a cell can't meet the flows out of both its sides, the one to the left is met first. What a pump couldn't draw isn't owed later.

@@ -14,6 +14,9 @@ const rounding_offset = (1 << 51) + 0x9e37_79b9
 // The grains that cross a face in one step.
 pub type Flow = i128 where -(1 << 116) <= it <= 1 << 116
 
+// This is more than a row can hold or a ledger can count.
+pub const unlimited_flow: Flow = 1 << 116
+
 // Returns none if the units are NaN or don't fit in an Int.
 pub fn to_flow(units: F64) -> Flow? {
   claim if units == 0.0 { result == 0 }

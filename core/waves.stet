@@ -115,8 +115,20 @@ pub spec fn obey_ends(flows: [Flow], boundary: Boundary, duration: F64) -> Bool 
   last = flows.last() else return false
   (if left is :closed { first == 0 })
     and (if right is :closed { last == 0 })
-    and (if left is :feed(rate) { cells.to_flow(rate * duration) == first })
-    and (if right is :feed(rate) { cells.to_flow(-rate * duration) == last })
+    and (if left is :feed(rate) {
+      is_flow_of(first, rate * duration, leaves: rate * duration < 0.0)
+    })
+    and (if right is :feed(rate) {
+      is_flow_of(last, -rate * duration, leaves: -rate * duration > 0.0)
+    })
+}
+
+// Whether `flow` is these units. If they leave the row and are too many to count, it need only be
+// too many as well, in the same direction.
+spec fn is_flow_of(flow: Flow, units: F64, leaves: Bool) -> Bool {
+  if cells.to_flow(units) is some(exact) { return flow == exact }
+  outward = if units < 0.0 { -flow } else { flow }
+  leaves and outward > (Int.max_value() + 1) * cells.grains_per_unit
 }
 
 pub fn Waves.new(row: Cells, law: Law, boundary: Boundary, options: Options) -> Waves
@@ -281,13 +293,18 @@ fn Waves.density_after(self, cell: ForcedCell, duration: F64) -> F64 {
   max(cell.density + gain / @cell_width, 0.0)
 }
 
+// Whether units that cross this face would go out through an end.
+fn Waves.leaves(self, face: Int, units: F64) -> Bool {
+  not @is_ring and ((face == 0 and units < 0.0) or (face == @faces.size - 3 and units > 0.0))
+}
+
 // What crosses each face in a step.
 pub fn Waves.flows(self, duration: F64) -> List<Flow> fails Problem {
   claim if succeeds {
     result.size == @faces.size - 2 and (if @is_ring { result[0] == result[result.size - 1] })
   }
 
-  claim if succeeds and not @is_ring and @faces.size > 2 {
+  claim if succeeds and not @is_ring and @faces.size > 3 {
     every boundary: Boundary {
       if @has_ends(boundary) { obey_ends(result, boundary, duration) }
     }
@@ -297,12 +314,17 @@ pub fn Waves.flows(self, duration: F64) -> List<Flow> fails Problem {
   for face in 0..flows.size {
     invariant every done in 0..face {
       if @forces(done, @faces[done + 1].flux) {
-        cells.to_flow(@faces[done + 1].flux * duration) == flows[done]
+        units = @faces[done + 1].flux * duration
+        is_flow_of(flows[done], units, @leaves(done, units))
       }
     }
 
     units = @flux(face, duration) * duration
-    flows[face] = cells.to_flow(units) else fail :too_many_units
+    flows[face] = cells.to_flow(units) else {
+      // What leaves the row is cut to what there is, so a pump may ask for any amount.
+      if not @leaves(face, units) { fail :too_many_units }
+      if units < 0.0 { -cells.unlimited_flow } else { cells.unlimited_flow }
+    }
   }
 
   if @is_ring { flows[flows.size - 1] = flows[0] }

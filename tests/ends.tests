@@ -36,6 +36,11 @@ test "a pump that asks for more than an Int can count still draws what there is"
   expect run.snapshots[0].amounts == [0, 5, 5] and run.ledger.outflow() == 5
 }
 
+test "a pump that would really draw more than the ledger can count fails" {
+  var pipe = Stepper([Int.max_value()], Law.drift(0.0), :ends(:feed(1.0), :feed(-1e300)))
+  expect pipe.advance_to(1.0) fails :too_many_units
+}
+
 // A pump's rate is 2 to the power of `strength`, and the time is 2 to the power of `wait`.
 data Pumping {
   held: Int where it >= 0,
