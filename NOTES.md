@@ -3,6 +3,8 @@
 ## Open questions about the spec
 - **Is a cell's density its whole units, or those and the fractions on their way?** We count the fractions. Otherwise a lone car would keep sending its full flow until a whole unit had built up, and small counts would drift. The two differ by less than one unit.
 - **Which waves are "current"?** We count every density between the lowest and the highest present, since a jump between two slow densities can hold a fast wave. A reservoir's density counts too, and so does any that a closed or fed end would bring about during the step.
+- **May a law of your own stop at its jam?** We don't know its range, so a law that's NaN above 100 can fail partway through a run, when rounding takes a cell to 100.00000000000001. README.md says to cover every density. The alternative is for a law to state its range, and for us to ask only within it.
+- **Who gets a cell's contents when both its sides draw more than it has?** The left does. So a strong pump at the left end takes what the law would carry away from it, and at the right end it doesn't: a run and its mirror image can differ by what that cell held. The alternatives are to share in proportion, or to serve a pump first at either end.
 
 ## Rules that must always hold
 1. Nothing is created or lost: the total equals the starting total plus inflow minus outflow, exactly.
@@ -23,7 +25,7 @@
 - The total, the whole inflow, the whole outflow, a cell's worth of a reservoir and one step's flow across a face must each fit in an Int, or the step fails. A pump may ask for any amount, since only what it gets is counted.
 - A unit crosses a face once half of it is due. A flow is measured to 2^-52 of a unit in each step.
 - A ring's ledger stays empty, and a ring can't be given ends.
-- If a cell can't meet the flows out of both its sides, the one to the left is met first. What a pump couldn't draw isn't owed later.
+- What a pump couldn't draw isn't owed later.
 - The sign of a wave speed is ignored. If the flux shows that a jump moves faster than the law says, the step goes by the flux.
 - A flux or wave speed that isn't finite at or between the present densities fails the step. The steps before it stay taken.
 - Under the built-in traffic and sediment laws, the flux is 0 above `max_density`, so an overfull cell drains only from its front.
