@@ -233,7 +233,6 @@ fn Cells.limit_leftward(self, edit flows: [Flow]) {
   claim if @can_afford(old flows) { flows == old flows }
 
   for cell in reverse 0..@amounts.size {
-    invariant flows[@amounts.size] == old flows[@amounts.size]
     invariant every face in 0..cell { flows[face] == old flows[face] }
 
     available = max(grains_in(@amounts, @carries, cell) - flows[cell + 1], 0)
