@@ -161,6 +161,21 @@ spec fn Cells.cuts_only_when_empty(self, flows: [Flow], wanted: [Flow]) -> Bool 
   }
 }
 
+// Whether what two sides got is split between them as their requests were, to within a grain.
+spec fn is_fair(left: Int, right: Int, left_asked: Int, right_asked: Int) -> Bool {
+  asked = left_asked + right_asked
+  (left - 1) * asked < (left + right) * left_asked < (left + 1) * asked
+}
+
+// Whether each cell that's asked to give through both of its sides favors neither.
+spec fn shares_fairly(flows: [Flow], wanted: [Flow]) -> Bool {
+  flows.size == wanted.size and every cell in 0..flows.size - 1 {
+    if wanted[cell] < 0 < wanted[cell + 1] {
+      is_fair(-flows[cell], flows[cell + 1], -wanted[cell], wanted[cell + 1])
+    }
+  }
+}
+
 // Whether `flows` are the wanted ones, less only what a cell doesn't have to give. What comes in
 // through an end is never cut.
 pub spec fn Cells.grants(self, flows: [Flow], wanted: [Flow]) -> Bool {
@@ -168,6 +183,7 @@ pub spec fn Cells.grants(self, flows: [Flow], wanted: [Flow]) -> Bool {
   @can_afford(flows)
     and only_reduced(flows, wanted)
     and @cuts_only_when_empty(flows, wanted)
+    and shares_fairly(flows, wanted)
     and (@is_ring or (flows[0] >= wanted[0] and flows[last] <= wanted[last]))
     and (flows == wanted or not @can_afford(wanted))
 }

@@ -63,7 +63,31 @@ test "a cell gives no more than it has, and its shortfall is passed down the lin
 }
 
 test "a cell that's drawn on from both sides gives what it has just once" {
-  expect afforded(row([0, 1, 0]), [0, -3, 3, 0]) == quarters([0, -3, 1, 0])
+  expect afforded(row([0, 1, 0]), [0, -3, 3, 0]) == quarters([0, -2, 2, 0])
+}
+
+test "each side's shortfall is passed down its own line" {
+  expect afforded(row([0, 1, 1]), [-9, -3, 9, 9]) == quarters([-1, -1, 3, 7])
+}
+
+test "a cell is shared across the face that closes a ring" {
+  ring = Cells.new([1, 0, 1], true) else panic("the total fits")
+  expect afforded(ring, [-9, 3, -9, -9]) == quarters([-3, 1, -7, -3])
+  expect afforded(ring, [9, 9, -3, 9]) == quarters([3, 7, -1, 3])
+}
+
+test "any flows are cut as their mirror image is, to within a grain" (
+  counts: [u8; 4],
+  asked: [i16; 5],
+  is_ring: Bool,
+) {
+  amounts = counts.map(count => Int(count))
+  var wanted = asked.map(count => Int(count))
+  if is_ring { wanted[4] = wanted[0] }
+  cells = Cells.new(amounts, is_ring) else panic("the total fits")
+  mirror = Cells.new(amounts.reversed(), is_ring) else panic("the total fits")
+  mirrored = afforded(mirror, wanted.reversed().map(count => -count)).reversed()
+  for face, flow in afforded(cells, wanted) { expect (flow + mirrored[face]).abs() <= 1 }
 }
 
 test "a cell may pass on more than it holds" {

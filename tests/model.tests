@@ -136,13 +136,14 @@ fn Model.wanted_flows(self, boundary: Boundary, duration: F64) -> List<F64> {
 fn Model.step(edit self, boundary: Boundary, duration: F64) {
   var flows = @wanted_flows(boundary, duration)
 
-  // A cell that falls short cuts its flow to the right first, and that can leave a neighbor short.
+  // A cell that falls short cuts all that it gives by one factor, which can leave a neighbor short.
   for _ in @amounts {
     for cell, amount in @amounts {
-      shortfall = max(flows[cell + 1] - flows[cell] - amount, 0.0)
-      from_right = min(shortfall, max(flows[cell + 1], 0.0))
-      flows[cell + 1] -= from_right
-      flows[cell] += shortfall - from_right
+      available = amount + max(flows[cell], 0.0) + max(-flows[cell + 1], 0.0)
+      asked = max(-flows[cell], 0.0) + max(flows[cell + 1], 0.0)
+      if asked <= available { continue }
+      if flows[cell] < 0.0 { flows[cell] *= available / asked }
+      if flows[cell + 1] > 0.0 { flows[cell + 1] *= available / asked }
     }
   }
 

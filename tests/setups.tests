@@ -41,8 +41,9 @@ pub fn Setup.speed(self) -> F64 {
   if @runs_left { -1.3 } else { 0.7 }
 }
 
-pub fn Setup.law(self) -> Law {
-  speed = @speed()
+pub fn Setup.law(self) -> Law { @law_with_speed(@speed()) }
+
+pub fn Setup.law_with_speed(self, speed: F64) -> Law {
   full = @density(100)
   match @shape {
     :drift => Law.drift(speed)

@@ -1,6 +1,7 @@
 // A cell that's drawn on from both sides, and hasn't enough, favors neither.
 
-import flowstep { Boundary, Law, Options }
+import flowstep { Boundary, Crossings, End, Law, Options, Stepper }
+import ./setups { Edge, Setup }
 
 // The cells at `time`, and what has gone out at the left and at the right.
 fn drained(amounts: [Int], speed: F64, ends: Boundary, time: F64) -> (List<Int>, Int, Int) {
@@ -25,4 +26,67 @@ test "a pump shares its cell with the law, at either end" {
 
 test "a pump shares its cell with an open end" {
   expect drained([100], 1.0, :ends(:feed(-25.0), :open), 1.0) == ([0], 20, 80)
+}
+
+// A pump's rate is its weight times 2 to the power of `strength`. As the time doubles, first one
+// and then both ask for more than can be counted, and the strongest for more than a float can hold.
+data TwoPumps {
+  held: Int where it >= 0,
+  left_weight: Int where 1 <= it <= 1 << 50,
+  right_weight: Int where 1 <= it <= 1 << 50,
+  strength: Int where 0 <= it <= 970,
+}
+
+test "two pumps of any strength get what they ask for, or else share by it" (case: TwoPumps) {
+  scale = F64(2.0).powi(each(0, case.strength))
+  time = F64(2.0).powi(each(0..66))
+  (left, right) = (F64(case.left_weight), F64(case.right_weight))
+  ends = Boundary.ends(:feed(-left * scale), :feed(-right * scale))
+  (amounts, out_left, out_right) = drained([case.held], 0.0, ends, time)
+
+  per_weight = min(scale * time, F64(case.held) / (left + right))
+  for (got, due) in [(out_left, left * per_weight), (out_right, right * per_weight)] {
+    expect (F64(got) - due).abs() <= 0.501 + 1e-15 * due
+  }
+
+  if (left + right) * scale * time > F64(case.held) { expect amounts == [0] }
+}
+
+// Rounding can tip a count by a unit.
+fn expect_mirrored(setup: Setup, boundary: Boundary) {
+  swapped = if boundary is :ends(left, right) { Boundary.ends(right, left) } else { :ring }
+  var run = setup.start(boundary)
+  law = setup.law_with_speed(-setup.speed())
+  var mirror = Stepper(run.amounts().reversed(), law, swapped, run.options)
+  for time in [0.4, 2.0, 7.3] {
+    run.advance_to(time * setup.cell_width())
+    mirror.advance_to(time * setup.cell_width())
+    for cell, amount in mirror.amounts().reversed() {
+      expect (amount - run.amounts()[cell]).abs() <= 1
+    }
+
+    expect_alike(run.ledger().left, mirror.ledger().right)
+    expect_alike(run.ledger().right, mirror.ledger().left)
+  }
+}
+
+fn expect_alike(one: Crossings, other: Crossings) {
+  expect (one.inflow - other.inflow).abs() <= 1 and (one.outflow - other.outflow).abs() <= 1
+}
+
+test "a run and its mirror image agree, with any ends or on a ring" (
+  setup: Setup,
+  left: Edge,
+  right: Edge,
+) {
+  expect_mirrored(setup, each(Boundary.ring, :ends(setup.end(left), setup.end(right))))
+}
+
+test "a run and its mirror image agree, beside a pump of any strength" (
+  setup: Setup,
+  strength: u8,
+  other: Edge,
+) {
+  pump = End.feed(-setup.density(1) * F64(1.5).powi(strength))
+  expect_mirrored(setup, :ends(pump, setup.end(other)))
 }
