@@ -4,7 +4,6 @@
 - **Is a cell's density its whole units, or those and the fractions on their way?** We count the fractions. Otherwise a lone car would keep sending its full flow until a whole unit had built up, and small counts would drift. The two differ by less than one unit.
 - **Which waves are "current"?** We count every density between the lowest and the highest present, since a jump between two slow densities can hold a fast wave. A reservoir's density counts too, and so does any that a closed or fed end would bring about during the step.
 - **May a law of your own stop at its jam?** We don't know its range, so a law that's NaN above 100 can fail partway through a run, when rounding takes a cell to 100.00000000000001. README.md says to cover every density. The alternative is for a law to state its range, and for us to ask only within it.
-- **Who gets a cell's contents when both its sides draw more than it has?** The left does. So a strong pump at the left end takes what the law would carry away from it, and at the right end it doesn't: a run and its mirror image can differ by what that cell held. The alternatives are to share in proportion, or to serve a pump first at either end.
 
 ## Rules that must always hold
 1. Nothing is created or lost: the total equals the starting total plus inflow minus outflow, exactly.
@@ -16,6 +15,8 @@
 7. Each end's inflow and outflow are what crossed it in that direction. They never fall, and nothing crosses a closed end.
 8. A flow is cut only if the cell that it leaves would otherwise go negative.
 9. A run keeps the law and options that I passed, and only `set_ends` changes its ends.
+10. A cell that's asked to give through both sides, and hasn't enough, is shared in proportion to what each side asked for, and is left with nothing. That goes for any flow, and for pumps of any strength.
+11. A run and its mirror image (cells reversed, ends swapped, flux negated) give mirrored snapshots and ledgers, but for rounding.
 
 ## Other rules that a user would notice
 - Times must be finite, at least 0 and in order. They may repeat, and `solve` checks them all before it takes a step.

@@ -14,8 +14,9 @@ const rounding_offset = (1 << 51) + 0x9e37_79b9
 // The grains that cross a face in one step.
 pub type Flow = i128 where -(1 << 116) <= it <= 1 << 116
 
-// This is more than a row can hold or a ledger can count.
-pub const unlimited_flow: Flow = 1 << 116
+// This stands for a flow that's too large to count. It's just over what a row can hold or a ledger
+// can count, so that the real flow is only ever scaled down to it.
+pub const unlimited_flow: Flow = (1 << 115) + 1
 
 // Returns none if the units are NaN or don't fit in an Int.
 pub fn to_flow(units: F64) -> Flow? {
@@ -163,6 +164,8 @@ spec fn Cells.cuts_only_when_empty(self, flows: [Flow], wanted: [Flow]) -> Bool 
 
 // Whether what two sides got is split between them as their requests were, to within a grain.
 spec fn is_fair(left: Int, right: Int, left_asked: Int, right_asked: Int) -> Bool {
+  opaque
+
   asked = left_asked + right_asked
   (left - 1) * asked < (left + right) * left_asked < (left + 1) * asked
 }
@@ -197,9 +200,17 @@ pub fn Cells.prevent_overdrafts(self, edit flows: [Flow]) {
   claim if @is_ring { flows[0] == flows[@amounts.size] }
 
   last = @amounts.size
+  @share_drained_cells(edit flows)
+  spec shared = flows
   loop {
     invariant only_reduced(flows, old flows) and @cuts_only_when_empty(flows, old flows)
-    invariant if @is_ring { flows[0] == flows[last] } else { flows == old flows }
+    invariant flows == shared or (@is_ring and flows[0] == flows[last])
+    invariant every cell in 0..last {
+      if old flows[cell] < 0 < old flows[cell + 1] {
+        flows[cell] == shared[cell] and flows[cell + 1] == shared[cell + 1]
+      }
+    }
+
     invariant if @can_afford(old flows) { flows == old flows }
 
     @limit_rightward(edit flows)
@@ -212,6 +223,49 @@ pub fn Cells.prevent_overdrafts(self, edit flows: [Flow]) {
     flows[0] = smaller
     flows[last] = smaller
   }
+}
+
+// A cell that gives through both of its sides receives nothing, so what they get doesn't depend on
+// any other cut.
+fn Cells.share_drained_cells(self, edit flows: [Flow]) {
+  require flows.size == @amounts.size + 1
+  claim only_reduced(flows, old flows) and @cuts_only_when_empty(flows, old flows)
+  claim flows[0] >= old flows[0] and flows[@amounts.size] <= old flows[@amounts.size]
+  claim shares_fairly(flows, old flows)
+  claim every cell in 0..@amounts.size {
+    if old flows[cell] < 0 < old flows[cell + 1] { @grains_after(flows, cell) >= 0 }
+  }
+
+  claim if @can_afford(old flows) { flows == old flows }
+
+  for cell in 0..@amounts.size {
+    invariant every face in cell + 1..flows.size { flows[face] == old flows[face] }
+    invariant flows[cell] == old flows[cell] or 0 <= flows[cell] < old flows[cell]
+    invariant every done in 0..cell {
+      if old flows[done] < 0 < old flows[done + 1] {
+        @grains_after(flows, done) >= 0
+          and is_fair(-flows[done], flows[done + 1], -old flows[done], old flows[done + 1])
+      }
+    }
+
+    if flows[cell] < 0 < flows[cell + 1] {
+      (left, right) = shares(grains_in(@amounts, @carries, cell), -flows[cell], flows[cell + 1])
+      flows[cell] = -left
+      flows[cell + 1] = right
+    }
+  }
+}
+
+// What two sides get of the grains that a cell holds, when they ask for `left` and `right`.
+fn shares(held: i128, left: Flow, right: Flow) -> (Flow, Flow) {
+  require held >= 0, left > 0, right > 0
+  claim 0 <= result.0 <= left and 0 <= result.1 <= right
+  claim result.0 + result.1 == min(held, left + right)
+  claim is_fair(result.0, result.1, left, right)
+
+  if left + right <= held { return (left, right) }
+  to_left = held.mul_div(left, left + right, :half_even) else never
+  (to_left, held - to_left)
 }
 
 spec fn Cells.can_afford_rightward(self, flows: [Flow]) -> Bool {

@@ -111,15 +111,21 @@ spec fn Waves.has_ends(self, boundary: Boundary) -> Bool {
 // Whether `flows` take nothing across a closed end, and just its rate across a fed one.
 pub spec fn obey_ends(flows: [Flow], boundary: Boundary, duration: F64) -> Bool {
   :ends(left, right) = boundary else return true
-  first = flows.first() else return false
-  last = flows.last() else return false
-  (if left is :closed { first == 0 })
-    and (if right is :closed { last == 0 })
+  last = flows.size - 1
+  last > 0
+    and (if left is :closed { flows[0] == 0 })
+    and (if right is :closed { flows[last] == 0 })
     and (if left is :feed(rate) {
-      is_flow_of(first, rate * duration, leaves: rate * duration < 0.0)
+      any asked: Flow {
+        is_flow_of(asked, rate * duration, leaves: rate * duration < 0.0)
+          and stands_for(-flows[0], -asked, other_side: flows[1])
+      }
     })
     and (if right is :feed(rate) {
-      is_flow_of(last, -rate * duration, leaves: -rate * duration > 0.0)
+      any asked: Flow {
+        is_flow_of(asked, -rate * duration, leaves: -rate * duration > 0.0)
+          and stands_for(flows[last], asked, other_side: -flows[last - 1])
+      }
     })
 }
 
@@ -127,8 +133,17 @@ pub spec fn obey_ends(flows: [Flow], boundary: Boundary, duration: F64) -> Bool 
 // too many as well, in the same direction.
 spec fn is_flow_of(flow: Flow, units: F64, leaves: Bool) -> Bool {
   if cells.to_flow(units) is some(exact) { return flow == exact }
-  outward = if units < 0.0 { -flow } else { flow }
-  leaves and outward > (Int.max_value() + 1) * cells.grains_per_unit
+  leaves and is_past_counting(if units < 0.0 { -flow } else { flow })
+}
+
+// Whether a flow out of a cell is what was asked for. It may be scaled down, but only if the cell's
+// other side asks for more than can be counted, and so is sure to drain it.
+spec fn stands_for(flow: Int, asked: Int, other_side: Int) -> Bool {
+  flow == asked or (0 <= flow < asked and is_past_counting(other_side))
+}
+
+spec fn is_past_counting(grains: Int) -> Bool {
+  grains > (Int.max_value() + 1) * cells.grains_per_unit
 }
 
 pub fn Waves.new(row: Cells, law: Law, boundary: Boundary, options: Options) -> Waves
@@ -327,6 +342,37 @@ pub fn Waves.flows(self, duration: F64) -> List<Flow> fails Problem {
     }
   }
 
-  if @is_ring { flows[flows.size - 1] = flows[0] }
+  if @is_ring {
+    flows[flows.size - 1] = flows[0]
+  } else {
+    @keep_proportion(edit flows, 0, duration)
+    @keep_proportion(edit flows, flows.size - 2, duration)
+  }
+
   flows
+}
+
+// A drained cell is shared by what its two sides ask for. So where an unlimited flow stands for the
+// larger request, the smaller one is scaled down to match. The cell is drained either way.
+fn Waves.keep_proportion(self, edit flows: [Flow], cell: Int, duration: F64) {
+  (left, right) = (-flows[cell], flows[cell + 1])
+  if left <= 0 or right <= 0 { return }
+
+  // These are compared without the duration, since the product may be too large even for a float.
+  left_rate = -@flux(cell, duration)
+  right_rate = @flux(cell + 1, duration)
+  if right == cells.unlimited_flow and left_rate < right_rate {
+    flows[cell] = -scaled_down(left, left_rate / right_rate)
+  } else if left == cells.unlimited_flow and right_rate < left_rate {
+    flows[cell + 1] = scaled_down(right, right_rate / left_rate)
+  }
+}
+
+// Reduces a flow to this part of an unlimited one. Rounding mustn't make it larger.
+fn scaled_down(flow: Flow, part: F64) -> Flow {
+  require flow > 0
+  claim 0 <= result <= flow
+
+  scaled = cells.to_flow(part * F64(Int.max_value())) else panic("the part is less than 1")
+  min(scaled.abs(), flow)
 }

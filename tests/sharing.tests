@@ -28,6 +28,44 @@ test "a pump shares its cell with an open end" {
   expect drained([100], 1.0, :ends(:feed(-25.0), :open), 1.0) == ([0], 20, 80)
 }
 
+test "a pump that asks for more than can be counted still leaves the law its share" {
+  (fifth, pump) = (1 << 59, End.feed(-20.0 * F64(1 << 59)))
+  expect drained([5 * fifth, 0], 1.0, :ends(pump, :closed), 1.0) == ([0, fifth], 4 * fifth, 0)
+  expect drained([0, 5 * fifth], -1.0, :ends(:closed, pump), 1.0) == ([fifth, 0], 0, 4 * fifth)
+}
+
+test "a share's fraction is carried forward, and what a side didn't get isn't owed" {
+  var tank = Stepper([0], Law.drift(0.0), :ends(:closed, :closed))
+  for _ in 0..8 {
+    tank.set_ends(:closed, :feed(1.0))
+    tank.advance_to(tank.time + 1.0)
+    expect tank.amounts() == [1]
+    tank.set_ends(:feed(-10.0), :feed(-30.0))
+    tank.advance_to(tank.time + 1.0)
+    expect tank.amounts() == [0]
+  }
+
+  expect tank.ledger().left.outflow == 2 and tank.ledger().right.outflow == 6
+}
+
+// Between 0 and 100, this flows left at up to 100 and right at up to 300.
+fn two_way_flux(density: F64) -> F64 {
+  if density < 50.0 {
+    0.16 * density * (density - 50.0)
+  } else {
+    0.48 * (density - 50.0) * (100.0 - density)
+  }
+}
+
+test "a law that overdraws a cell on both sides shares it, inside a row or on a ring" {
+  // It reports no waves, so it takes one long step.
+  law = Law { ..Law.drift(0.0), flux: two_way_flux }
+  row = flowstep.solve([0, 100, 0], law, :ends(:closed, :closed), [1.0])
+  expect row.snapshots[0].amounts == [25, 0, 75]
+  expect flowstep.solve([100, 0, 0], law, :ring, [1.0]).snapshots[0].amounts == [0, 75, 25]
+  expect flowstep.solve([0, 0, 100], law, :ring, [1.0]).snapshots[0].amounts == [75, 25, 0]
+}
+
 // A pump's rate is its weight times 2 to the power of `strength`. As the time doubles, first one
 // and then both ask for more than can be counted, and the strongest for more than a float can hold.
 data TwoPumps {
