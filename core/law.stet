@@ -9,6 +9,9 @@ pub data Law {
 
   // The slope of the flux. Its sign is ignored, and too high a speed only shortens the steps.
   wave_speed: fn(F64) -> F64,
+
+  // The greatest density that the functions cover, if they stop somewhere.
+  max_density: F64? = none,
 }
 
 // Everything moves at one speed, as dye does in a pipe.

@@ -1,0 +1,73 @@
+// A law of a caller's own that stops at a greatest density, as textbook formulas and tables do.
+
+import flowstep { Boundary, Law, Ledger, Options, Stepper }
+
+const tank = Boundary.ends(:closed, :closed)
+
+// Richardson and Zaki's formula has no value above 100, unless its exponent is whole.
+fn settling_flux(density: F64, exponent: F64) -> F64 {
+  density * (1.0 - density / 100.0).pow(exponent)
+}
+
+fn settling_speed(density: F64, exponent: F64) -> F64 {
+  (1.0 - density / 100.0).pow(exponent - 1.0) * (1.0 - (exponent + 1.0) * density / 100.0)
+}
+
+fn settling(exponent: F64) -> Law {
+  Law {
+    flux: settling_flux(_, exponent),
+    wave_speed: settling_speed(_, exponent),
+    max_density: 100.0,
+  }
+}
+
+test "a bed settles, though rounding takes a cell past its jam" {
+  run = flowstep.solve(List.filled(10, 9), settling(1.01), tank, [30.0], Options {
+    cell_width: 0.1,
+  })
+
+  expect run.snapshots[0].amounts == [0] + List.filled(9, 10) and run.ledger == Ledger {}
+}
+
+fn within(density: F64, jam: F64) -> F64 {
+  if not (0.0 <= density <= jam) { panic("the law was asked about a density outside its range") }
+  density
+}
+
+fn strict_flux(density: F64) -> F64 { settling_flux(within(density, 100.0), 1.0) }
+fn strict_speed(density: F64) -> F64 { settling_speed(within(density, 100.0), 1.0) }
+
+fn strict_settling() -> Law {
+  Law { flux: strict_flux, wave_speed: strict_speed, max_density: 100.0 }
+}
+
+test "a forecast at a closed end doesn't ask beyond the jam" {
+  ends = Boundary.ends(:reservoir(50.0), :closed)
+  run = flowstep.solve(List.filled(10, 50), strict_settling(), ends, [100.0])
+  expect run.snapshots[0].amounts == List.filled(10, 100) and run.ledger.inflow() == 500
+}
+
+test "a reservoir above the jam fills a row at the crest's flow" {
+  ends = Boundary.ends(:reservoir(500.0), :reservoir(0.0))
+  expect flowstep.solve(List.filled(5, 0), settling(1.5), ends, [100.0]).ledger.inflow() == 1859
+}
+
+test "a cell may start overfull" {
+  expect flowstep.solve([150, 0], settling(1.5), tank, [1000.0]).snapshots[0].amounts == [50, 100]
+}
+
+test "a feed may overfill a cell" {
+  run = flowstep.solve([100, 100], settling(1.5), :ends(:feed(7.0), :closed), [10.0])
+  expect run.snapshots[0].amounts == [170, 100] and run.ledger.inflow() == 70
+}
+
+test "a greatest density must be finite and above 0" {
+  law = Law { ..settling(1.5), max_density: each(0.0, -1.0, F64.infinity(), F64.nan()) }
+  expect Stepper([1], law, tank) fails :bad_setting(:max_density)
+  expect flowstep.solve([1], law, tank, []) fails :bad_setting(:max_density)
+}
+
+test "a law that states no greatest density is refused where it has no value" {
+  law = Law { flux: settling_flux(_, 1.5), wave_speed: settling_speed(_, 1.5) }
+  expect flowstep.solve([150, 0], law, tank, [1000.0]) fails :bad_flux(_)
+}
