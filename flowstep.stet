@@ -107,6 +107,7 @@ pub fn Stepper.new(
     == (amounts.size > 0
       and amounts.all(amount => amount >= 0)
       and amounts.sum() <= Int.max_value()
+      and law.is_valid()
       and boundary.is_valid()
       and options.is_valid())
 

@@ -14,6 +14,10 @@ pub data Law {
   max_density: F64? = none,
 }
 
+pub spec fn Law.is_valid(self) -> Bool {
+  if @max_density is some(greatest) { 0.0 < greatest < F64.infinity() }
+}
+
 // Everything moves at one speed, as dye does in a pipe.
 pub fn Law.drift(speed: F64) -> Law fails Problem {
   if not speed.is_finite() { fail :bad_setting(:speed) }
@@ -69,7 +73,15 @@ fn check_crowding(speed: F64, max_density: F64) fails Problem {
   if not (max_density.is_finite() and max_density > 0.0) { fail :bad_setting(:max_density) }
 }
 
+// The density whose flux and wave speed this one takes.
+spec fn counted_as(law: Law, density: F64) -> F64 {
+  greatest = law.max_density else return density
+  if 0.0 <= density <= greatest { density } else if density < 0.0 { 0.0 } else { greatest }
+}
+
 pub fn checked_flux(law: Law, density: F64) -> F64 fails Problem {
+  claim if succeeds { result == law.flux(counted_as(law, density)) }
+
   flux = law.flux(density)
   if not flux.is_finite() { fail :bad_flux(density) }
   flux
@@ -78,13 +90,13 @@ pub fn checked_flux(law: Law, density: F64) -> F64 fails Problem {
 // Whether the wave at this density is no faster than `speed`. A caller's law may panic or loop
 // there, which would stop the step too, and a term of a claim needs a value even so.
 pub spec fn is_limit_at(speed: F64, law: Law, density: F64) -> Bool {
-  if law.wave_speed(density) returns wave { wave.abs() <= speed }
+  if law.wave_speed(counted_as(law, density)) returns wave { wave.abs() <= speed }
 }
 
 // How fast a wave goes, in whichever direction.
 pub fn checked_speed(law: Law, density: F64) -> F64 fails Problem {
   claim if succeeds { result >= 0.0 }
-  claim if succeeds { result == law.wave_speed(density).abs() }
+  claim if succeeds { result == law.wave_speed(counted_as(law, density)).abs() }
 
   speed = law.wave_speed(density)
   if not speed.is_finite() { fail :bad_wave_speed(density) }

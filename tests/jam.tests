@@ -1,6 +1,7 @@
 // A law of a caller's own that stops at a greatest density, as textbook formulas and tables do.
 
 import flowstep { Boundary, Law, Ledger, Options, Stepper }
+import ./setups { Edge, Setup }
 
 const tank = Boundary.ends(:closed, :closed)
 
@@ -70,4 +71,74 @@ test "a greatest density must be finite and above 0" {
 test "a law that states no greatest density is refused where it has no value" {
   law = Law { flux: settling_flux(_, 1.5), wave_speed: settling_speed(_, 1.5) }
   expect flowstep.solve([150, 0], law, tank, [1000.0]) fails :bad_flux(_)
+}
+
+// A settling law that's known only up to `last`, where its flux is 0 only if that's `full`.
+data Partial { speed: F64, full: F64, exponent: F64, last: F64 }
+
+// The strict form panics beyond its range, and the other does for itself what the package should.
+fn Partial.percent(self, density: F64, is_strict: Bool) -> F64 {
+  covered = if is_strict { within(density, @last) } else { min(density, @last) }
+  100.0 * (covered / @full)
+}
+
+fn partial_flux(density: F64, law: Partial, is_strict: Bool) -> F64 {
+  law.speed * law.full / 100.0 * settling_flux(law.percent(density, is_strict), law.exponent)
+}
+
+fn partial_speed(density: F64, law: Partial, is_strict: Bool) -> F64 {
+  law.speed * settling_speed(law.percent(density, is_strict), law.exponent)
+}
+
+fn Partial.law(self, is_strict: Bool) -> Law {
+  Law {
+    flux: partial_flux(_, self, is_strict),
+    wave_speed: partial_speed(_, self, is_strict),
+    max_density: if is_strict { @last } else { none },
+  }
+}
+
+// The percent by which a law stops short of a full cell.
+type Shortfall = Int where 0 <= it < 100
+
+test "a law is asked only within its range, and anything denser counts as its greatest" (
+  setup: Setup,
+  ends: (Edge, Edge)?,
+  hundredths: u8,
+  shortfall: Shortfall,
+) {
+  partial = Partial {
+    speed: setup.speed(),
+    full: setup.density(100),
+    exponent: 1.0 + F64(hundredths) / 100.0,
+    last: setup.density(100 - each(0, shortfall)),
+  }
+
+  boundary = if ends is some((left, right)) {
+    Boundary.ends(setup.end(left), setup.end(right))
+  } else {
+    :ring
+  }
+
+  start = setup.start(boundary)
+  times = [1.0, 7.3].map(time => time * setup.cell_width())
+  expect flowstep.solve(
+    start.amounts(),
+    partial.law(is_strict: true),
+    boundary,
+    times,
+    start.options,
+  )
+    == flowstep.solve(
+      start.amounts(),
+      partial.law(is_strict: false),
+      boundary,
+      times,
+      start.options,
+    )
+}
+
+test "a density that overflows a float isn't passed to the law" {
+  options = Options { cell_width: 1e-300 }
+  expect flowstep.solve([0, 1 << 60], strict_settling(), tank, [1.0], options) fails :too_many_units
 }
