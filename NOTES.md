@@ -3,7 +3,6 @@
 ## Open questions about the spec
 - **Is a cell's density its whole units, or those and the fractions on their way?** We count the fractions. Otherwise a lone car would keep sending its full flow until a whole unit had built up, and small counts would drift. The two differ by less than one unit.
 - **Which waves are "current"?** We count every density between the lowest and the highest present, since a jump between two slow densities can hold a fast wave. A reservoir's density counts too, and so does any that a closed or fed end would bring about during the step.
-- **May a law of your own stop at its jam?** We don't know its range, so a law that's NaN above 100 can fail partway through a run, when rounding takes a cell to 100.00000000000001. README.md says to cover every density. The alternative is for a law to state its range, and for us to ask only within it.
 
 ## Rules that must always hold
 1. Nothing is created or lost: the total equals the starting total plus inflow minus outflow, exactly.
@@ -17,6 +16,7 @@
 9. A run keeps the law and options that I passed, and only `set_ends` changes its ends.
 10. A cell that's asked to give through both sides, and hasn't enough, is shared in proportion to what each side asked for, and is left with nothing. That goes for any flow, and for pumps of any strength.
 11. A run and its mirror image (cells reversed, ends swapped, flux negated) give mirrored snapshots and ledgers, but for rounding.
+12. A law that states its greatest density is never asked about a density outside 0 to that. Anything denser takes the flux and wave speed at it, and keeps all of its units.
 
 ## Other rules that a user would notice
 - Times must be finite, at least 0 and in order. They may repeat, and `solve` checks them all before it takes a step.
@@ -28,5 +28,5 @@
 - A ring's ledger stays empty, and a ring can't be given ends.
 - What a pump couldn't draw isn't owed later.
 - The sign of a wave speed is ignored. If the flux shows that a jump moves faster than the law says, the step goes by the flux.
-- A flux or wave speed that isn't finite at or between the present densities fails the step. The steps before it stay taken.
-- Under the built-in traffic and sediment laws, the flux is 0 above `max_density`, so an overfull cell drains only from its front.
+- A flux or wave speed that isn't finite at or between the present densities fails the step. The steps before it stay taken. The problem names the density that the law was asked about, so never one above a stated `max_density`.
+- Under the built-in traffic and sediment laws, the flux is 0 above `max_density`, so an overfull cell drains only from its front. They have an answer at every density, so their `max_density` field is none, and a law that's made from one of them states none unless you add it.

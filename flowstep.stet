@@ -113,6 +113,7 @@ pub fn Stepper.new(
 
   if amounts.is_empty() { fail :no_cells }
   if amounts.find_where(amount => amount < 0) is some(cell) { fail :negative_amount(cell) }
+  law.check()
   boundary.check()
   options.check()
   row = Cells.new(amounts, boundary is :ring) else fail :too_many_units

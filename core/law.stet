@@ -10,12 +10,17 @@ pub data Law {
   // The slope of the flux. Its sign is ignored, and too high a speed only shortens the steps.
   wave_speed: fn(F64) -> F64,
 
-  // The greatest density that the functions cover, if they stop somewhere.
+  // If this is stated, neither function is called below 0 or above it, and anything denser takes
+  // their answers at it. It doesn't limit what a cell holds.
   max_density: F64? = none,
 }
 
 pub spec fn Law.is_valid(self) -> Bool {
   if @max_density is some(greatest) { 0.0 < greatest < F64.infinity() }
+}
+
+pub fn Law.check(self) fails Problem {
+  if @max_density is some(greatest) { check_max_density(greatest) }
 }
 
 // Everything moves at one speed, as dye does in a pipe.
@@ -70,6 +75,10 @@ fn fullness(density: F64, max_density: F64) -> F64 { min(density / max_density, 
 
 fn check_crowding(speed: F64, max_density: F64) fails Problem {
   if not speed.is_finite() { fail :bad_setting(:speed) }
+  check_max_density(max_density)
+}
+
+fn check_max_density(max_density: F64) fails Problem {
   if not (max_density.is_finite() and max_density > 0.0) { fail :bad_setting(:max_density) }
 }
 
@@ -79,11 +88,20 @@ spec fn counted_as(law: Law, density: F64) -> F64 {
   if 0.0 <= density <= greatest { density } else if density < 0.0 { 0.0 } else { greatest }
 }
 
+// The density to ask the law about. One that has overflowed can be NaN, and counts as too dense.
+fn nearest_covered(law: Law, density: F64) -> F64 {
+  claim if law.is_valid() and law.max_density is some(greatest) { 0.0 <= result <= greatest }
+
+  greatest = law.max_density else return density
+  if density < 0.0 { 0.0 } else if density <= greatest { density } else { greatest }
+}
+
 pub fn checked_flux(law: Law, density: F64) -> F64 fails Problem {
   claim if succeeds { result == law.flux(counted_as(law, density)) }
 
-  flux = law.flux(density)
-  if not flux.is_finite() { fail :bad_flux(density) }
+  asked = nearest_covered(law, density)
+  flux = law.flux(asked)
+  if not flux.is_finite() { fail :bad_flux(asked) }
   flux
 }
 
@@ -98,7 +116,8 @@ pub fn checked_speed(law: Law, density: F64) -> F64 fails Problem {
   claim if succeeds { result >= 0.0 }
   claim if succeeds { result == law.wave_speed(counted_as(law, density)).abs() }
 
-  speed = law.wave_speed(density)
-  if not speed.is_finite() { fail :bad_wave_speed(density) }
+  asked = nearest_covered(law, density)
+  speed = law.wave_speed(asked)
+  if not speed.is_finite() { fail :bad_wave_speed(asked) }
   speed.abs()
 }

@@ -33,3 +33,11 @@ test "an answer that isn't finite is refused" {
   expect checked_flux(law, 0.0) fails :bad_flux(_)
   expect checked_speed(law, 0.0) fails :bad_wave_speed(_)
 }
+
+fn pole_at_ten(density: F64) -> F64 { 1.0 / (10.0 - density) }
+
+test "a refusal names the density that the law was asked about" {
+  law = Law { flux: pole_at_ten, wave_speed: pole_at_ten, max_density: 10.0 }
+  expect (checked_flux(law, 50.0) catch :bad_flux(density) { density }) == 10.0
+  expect (checked_speed(law, 50.0) catch :bad_wave_speed(density) { density }) == 10.0
+}

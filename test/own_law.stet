@@ -1,5 +1,5 @@
 // Claims the package's promises for laws of a caller's own, as README.md says to. `stet prove`
-// proves them again with these laws, one of which loops and can panic.
+// proves them again with these laws, one of which loops, can panic and states a greatest density.
 
 import flowstep { Boundary, Law, Options, Solution, Stepper }
 
@@ -10,7 +10,11 @@ fn burgers(rate: F64) -> Law { Law { flux: flux(_, rate), wave_speed: wave_speed
 
 // The flux was measured at densities of 0, 1, 2 and so on, and is straight between them.
 fn measured(fluxes: List<F64>) -> Law {
-  Law { flux: measured_flux(_, fluxes), wave_speed: measured_slope(_, fluxes) }
+  Law {
+    flux: measured_flux(_, fluxes),
+    wave_speed: measured_slope(_, fluxes),
+    max_density: F64(fluxes.size - 1),
+  }
 }
 
 fn measured_flux(density: F64, fluxes: List<F64>) -> F64 {
@@ -51,7 +55,8 @@ fn hold_at_red(edit road: Stepper, until: F64) {
 }
 
 fn main() {
-  for law in [burgers(1.0), measured([0.0, 0.5, 2.0, 0.0, 0.0, 0.0])] {
+  padded = Law { ..measured([0.0, 0.5, 2.0, 0.0, 0.0, 0.0]), max_density: none }
+  for law in [burgers(1.0), measured([0.0, 0.5, 2.0, 0.0]), padded] {
     // Under either law, a density of 2 has a flux of 2.
     solution = run([2, 2, 2], copy law, :ends(:open, :open), [5.0])
     if solution.ledger.right.outflow != 10 { panic("the wrong amount left") }

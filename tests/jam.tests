@@ -139,6 +139,6 @@ test "a law is asked only within its range, and anything denser counts as its gr
 }
 
 test "a density that overflows a float isn't passed to the law" {
-  options = Options { cell_width: 1e-300 }
-  expect flowstep.solve([0, 1 << 60], strict_settling(), tank, [1.0], options) fails :too_many_units
+  var bed = Stepper([0, 1 << 60], strict_settling(), tank, Options { cell_width: 1e-300 })
+  expect bed.advance_to(1.0) fails :step_too_short(_)
 }
