@@ -1,8 +1,7 @@
 # Notes
 
 ## Open questions about the spec
-- **Is a cell's density its whole units, or those and the fractions on their way?** We count the fractions. Otherwise a lone car would keep sending its full flow until a whole unit had built up, and small counts would drift. The two differ by less than one unit.
-- **Which waves are "current"?** We count every density between the lowest and the highest present, since a jump between two slow densities can hold a fast wave. A reservoir's density counts too, and so does any that a closed or fed end would bring about during the step.
+None.
 
 ## Rules that must always hold
 1. Nothing is created or lost: the total equals the starting total plus inflow minus outflow, exactly.
@@ -17,6 +16,8 @@
 10. A cell that's asked to give through both sides, and hasn't enough, is shared in proportion to what each side asked for, and is left with nothing. That goes for any flow, and for pumps of any strength.
 11. A run and its mirror image (cells reversed, ends swapped, flux negated) give mirrored snapshots and ledgers, but for rounding.
 12. A law that states its greatest density is never asked about a density outside 0 to that. Anything denser takes the flux and wave speed at it, and keeps all of its units.
+13. A cell's density counts its carried fractions as well as its whole units. The two differ by less than one unit.
+14. The current waves are those at every density between the lowest and the highest present. A reservoir's density counts too, and so does any that a closed or fed end would bring about during the step.
 
 ## Other rules that a user would notice
 - Times must be finite, at least 0 and in order. They may repeat, and `solve` checks them all before it takes a step.
