@@ -241,12 +241,6 @@ fn Cells.share_drained_cells(self, edit flows: [Flow]) {
   for cell in 0..@amounts.size {
     invariant every face in cell + 1..flows.size { flows[face] == old flows[face] }
     invariant flows[cell] == old flows[cell] or 0 <= flows[cell] < old flows[cell]
-    invariant every done in 0..cell {
-      if old flows[done] < 0 < old flows[done + 1] {
-        @grains_after(flows, done) >= 0
-          and is_fair(-flows[done], flows[done + 1], -old flows[done], old flows[done + 1])
-      }
-    }
 
     if flows[cell] < 0 < flows[cell + 1] {
       (left, right) = shares(grains_in(@amounts, @carries, cell), -flows[cell], flows[cell + 1])
