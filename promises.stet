@@ -82,6 +82,12 @@ pub spec fn Stepper.leads_to(self, later: Stepper) -> Bool {
 proof fn leads_on(start: Stepper, before: Stepper, after: Stepper, step: Step) {
   require start.leads_to(before), before.steps_to(after, step)
   claim start.leads_to(after)
+
+  // These only keep the search short.
+  prove start.steps <= before.steps and before.steps == after.steps - 1
+  prove any last: Stepper, taken: Step {
+    last.steps == after.steps - 1 and start.leads_to(last) and last.steps_to(after, taken)
+  }
 }
 
 // Whether `step` is stable, starts at this run's time, and makes it into `after`.
