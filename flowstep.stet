@@ -116,7 +116,7 @@ pub fn Stepper.new(
   law.check()
   boundary.check()
   options.check()
-  row = Cells.new(amounts, boundary is :ring) else fail :too_many_units
+  row = Cells.new(amounts, [0, amounts.size], boundary is :ring) else fail :too_many_units
   Stepper { row, law, boundary, options }
 }
 

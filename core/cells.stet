@@ -1,7 +1,8 @@
-// Keeps the count of whole units in each cell, and the ledger. Nothing else can change either, and
-// there's no floating point in the counting.
+// Keeps the count of whole units in each cell, the ledger and the counts at the joins. Nothing else
+// can change them, and there's no floating point in the counting.
 //
 // Face i is the left edge of cell i, so n cells have n + 1 faces. A flow is positive to the right.
+// Edge i is the face at which stretch i begins, and join i is at the edge where it ends.
 
 // Flows are measured in grains, which are fractions of a unit.
 pub const grains_per_unit = 1 << 52
@@ -75,14 +76,49 @@ fn Crossings.with_entry(self, inward: i128) -> Crossings {
   Crossings { inflow: Int(@inflow + max(inward, 0)), outflow: Int(@outflow - min(inward, 0)) }
 }
 
+// The whole units that have crossed one join in each direction.
+pub data JoinCount { rightward: Count = 0, leftward: Count = 0 }
+
+// A join's counts, as the stretch on its right would enter them in a ledger.
+spec fn JoinCount.as_crossings(self) -> Crossings {
+  Crossings { inflow: @rightward, outflow: @leftward }
+}
+
+// Adds the units that went right, which are negative if they went left. Returns none if there's no
+// room for them.
+fn JoinCount.with_entry(self, units: i128) -> JoinCount? {
+  JoinCount {
+    rightward: try Count.of(@rightward + max(units, 0)),
+    leftward: try Count.of(@leftward - min(units, 0)),
+  }
+}
+
+pub fn join_count(stretch_count: Size, is_ring: Bool) -> Int {
+  if is_ring and stretch_count > 1 { stretch_count } else { stretch_count - 1 }
+}
+
+// Whether these edges divide `size` cells into one or more stretches, each of which has a cell.
+pub spec fn divide(edges: [Size], size: Int) -> Bool {
+  edges.size >= 2
+    and edges[0] == 0
+    and edges[edges.size - 1] == size
+    and every at in 0..edges.size - 1 { edges[at] < edges[at + 1] <= size }
+}
+
+// The cells of one stretch.
+pub data Span { first: Size, size: Size } where size > 0
+
 // In a ring, the first and last faces are the same one.
 pub type Cells {
   pub readonly amounts: List<Int>,
+  pub readonly edges: List<Size>,
   pub readonly is_ring: Bool,
   pub readonly starting_total: Count,
   pub readonly ledger: Ledger,
+  pub readonly counts: List<JoinCount>,
   carries: List<Carry>,
 } where amounts.size > 0 and carries.size == amounts.size + 1
+  claim divide(@edges, @amounts.size) and @counts.size == join_count(@edges.size - 1, @is_ring)
   claim @amounts.sum()
     == @starting_total
       + @ledger.left.inflow
@@ -105,20 +141,29 @@ fn grains_in(amounts: [Int], carries: [Carry], cell: Int) -> i128 {
 pub spec fn Cells.has_no_fractions(self) -> Bool { @carries.all(carry => carry == 0) }
 
 // Returns none if the total doesn't fit in an Int.
-pub fn Cells.new(amounts: [Int], is_ring: Bool) -> Cells? {
-  proved require amounts.size > 0, amounts.all(amount => amount >= 0)
+pub fn Cells.new(amounts: [Int], edges: [Size], is_ring: Bool) -> Cells? {
+  proved require divide(edges, amounts.size), amounts.all(amount => amount >= 0)
   claim (result is none) == (amounts.sum() > Int.max_value())
   claim if result is some(cells) {
     cells.amounts == amounts
+      and cells.edges == edges
       and cells.is_ring == is_ring
       and cells.ledger == Ledger {}
+      and cells.counts.all(count => count == JoinCount {})
       and cells.has_no_fractions()
   }
 
   var total = 0
   for amount in amounts { total = try total.checked_add(amount) }
   carries = List<Carry>.filled(amounts.size + 1, 0)
-  Cells { amounts, is_ring, starting_total: total, ledger: Ledger {}, carries }
+  counts = List.filled(join_count(edges.size - 1, is_ring), JoinCount {})
+  Cells { amounts, edges, is_ring, starting_total: total, ledger: Ledger {}, counts, carries }
+}
+
+pub fn Cells.span(self, stretch: Int) -> Span {
+  require 0 <= stretch < @edges.size - 1
+
+  Span { first: @edges[stretch], size: @edges[stretch + 1] - @edges[stretch] }
 }
 
 // What claims mean by a cell's density: its whole units and its fractions, divided by its width.
@@ -320,6 +365,15 @@ spec fn Cells.has_room_for(self, flows: [Flow]) -> Bool {
       and @ledger.outflow() - min(left, 0) - min(right, 0) <= Int.max_value())
 }
 
+spec fn Cells.can_count(self, flows: [Flow]) -> Bool {
+  require flows.size == @amounts.size + 1
+
+  every join, count in @counts {
+    units: Int = whole_units(@carries[@edges[join + 1]], flows[@edges[join + 1]])
+    count.rightward + units <= Int.max_value() and count.leftward - units <= Int.max_value()
+  }
+}
+
 // Whether this is `before` with every grain of `flows` moved, so that no fraction is dropped.
 pub spec fn Cells.has_moved(self, before: Cells, flows: [Flow]) -> Bool {
   @amounts.size == before.amounts.size
@@ -343,26 +397,40 @@ spec fn Cells.has_recorded(self, before: Cells, flows: [Flow]) -> Bool {
       ))
 }
 
+// Whether each join's counts have gained just what `flows` took across it.
+spec fn Cells.has_counted(self, before: Cells, flows: [Flow]) -> Bool {
+  require @amounts.size == before.amounts.size, flows.size == @amounts.size + 1
+
+  @counts.size == before.counts.size and every join, count in @counts {
+    face = before.edges[join + 1]
+    carried = @carries[face] - before.carries[face]
+    count.as_crossings().records(before.counts[join].as_crossings(), flows[face], carried)
+  }
+}
+
 // Whether this is `before` with as much of the wanted flows moved as its cells could give.
 pub spec fn Cells.follows(self, before: Cells, wanted: [Flow]) -> Bool {
   any flows: List<Flow> {
-    before.grants(flows, wanted) and @has_moved(before, flows) and @has_recorded(before, flows)
+    before.grants(flows, wanted)
+      and @has_moved(before, flows)
+      and @has_recorded(before, flows)
+      and @has_counted(before, flows)
   }
 }
 
 // Moves whole units across each face, and carries the rest of its flow forward. Returns false, and
-// changes nothing, if the total or the ledger would no longer fit in an Int.
+// changes nothing, if the total, the ledger or a join's count would no longer fit in an Int.
 pub fn Cells.transfer(edit self, flows: [Flow]) -> Bool {
   proved require flows.size == @amounts.size + 1
   proved require if @is_ring { flows[0] == flows[@amounts.size] }
   proved require @can_afford(flows)
 
   claim @starting_total == old @starting_total and @is_ring == old @is_ring
-  claim @amounts.size == old @amounts.size
+  claim @amounts.size == old @amounts.size and @edges == old @edges
   claim if not result { identical(self, old self) }
-  claim result == (old self).has_room_for(flows)
+  claim result == ((old self).has_room_for(flows) and (old self).can_count(flows))
   claim if result {
-    @has_moved(old self, flows) and @has_recorded(old self, flows)
+    @has_moved(old self, flows) and @has_recorded(old self, flows) and @has_counted(old self, flows)
   }
 
   last = @amounts.size
@@ -370,10 +438,22 @@ pub fn Cells.transfer(edit self, flows: [Flow]) -> Bool {
   right = whole_units(@carries[last], flows[last])
   ledger = if @is_ring { @ledger } else { @ledger.with_entries(left, -right) else return false }
   if i128(@starting_total) + ledger.inflow() - ledger.outflow() > Int.max_value() { return false }
+  counts = @counts_after(flows) else return false
 
   move_units(edit @amounts, edit @carries, flows)
   @ledger = ledger
+  @counts = counts
   true
+}
+
+fn Cells.counts_after(self, flows: [Flow]) -> List<JoinCount>? {
+  var counts = List<JoinCount>()
+  for join, count in @counts {
+    face = @edges[join + 1]
+    counts.push(try count.with_entry(whole_units(@carries[face], flows[face])))
+  }
+
+  counts
 }
 
 fn move_units(edit amounts: [Int], edit carries: [Carry], flows: [Flow]) {

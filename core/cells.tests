@@ -1,4 +1,6 @@
-fn row(amounts: [Int]) -> Cells { Cells.new(amounts, false) else panic("the total fits") }
+fn row(amounts: [Int]) -> Cells {
+  Cells.new(amounts, [0, amounts.size], false) else panic("the total fits")
+}
 
 fn quarters(counts: [Int]) -> List<Flow> {
   counts.map(count => Flow(i128(count) * (grains_per_unit / 4)))
@@ -30,13 +32,33 @@ test "a fractional amount counts what is being carried" {
 }
 
 test "what goes round a ring isn't in the ledger" {
-  var cells = Cells.new([0, 4], true) else panic("the total fits")
+  var cells = Cells.new([0, 4], [0, 2], true) else panic("the total fits")
   expect cells.transfer(quarters([12, 0, 12]))
   expect cells.amounts == [3, 1] and cells.ledger == Ledger {}
 }
 
+test "each join counts the whole units that cross it, in each direction" {
+  var cells = Cells.new([5, 5, 5], [0, 2, 3], true) else panic("the total fits")
+  expect cells.transfer(quarters([-4, 0, 9, -4]))
+  expect cells.counts == [JoinCount { rightward: 2 }, JoinCount { leftward: 1 }]
+  expect cells.transfer(quarters([1, 0, -12, 1])) and cells.transfer(quarters([2, 0, 0, 2]))
+  expect cells.counts[0] == JoinCount { rightward: 2, leftward: 3 }
+  expect cells.counts[1] == JoinCount { rightward: 1, leftward: 1 }
+  expect cells.amounts == [5, 6, 4] and cells.ledger == Ledger {}
+}
+
+test "a join's count that doesn't fit is refused" {
+  var cells = Cells.new([0, 0], [0, 1, 2], true) else panic("the total fits")
+  sign = each(1, -1)
+  most = Flow(i128(sign * Int.max_value()) * grains_per_unit)
+  expect cells.transfer([most, most, most])
+  before = cells.counts
+  expect not cells.transfer(quarters([4 * sign; 3]))
+  expect cells.counts == before
+}
+
 test "a total that doesn't fit is refused" {
-  expect Cells.new([Int.max_value(), 1], false) is none
+  expect Cells.new([Int.max_value(), 1], [0, 2], false) is none
   var cells = row([Int.max_value() - 1, 0])
   expect cells.transfer(quarters([4, 0, 0]))
   expect not cells.transfer(quarters([0, 0, -4]))
@@ -71,7 +93,7 @@ test "each side's shortfall is passed down its own line" {
 }
 
 test "a cell is shared across the face that closes a ring" {
-  ring = Cells.new([1, 0, 1], true) else panic("the total fits")
+  ring = Cells.new([1, 0, 1], [0, 3], true) else panic("the total fits")
   expect afforded(ring, [-9, 3, -9, -9]) == quarters([-3, 1, -7, -3])
   expect afforded(ring, [9, 9, -3, 9]) == quarters([3, 7, -1, 3])
 }
@@ -84,8 +106,8 @@ test "any flows are cut as their mirror image is, to within a grain" (
   amounts = counts.map(count => Int(count))
   var wanted = asked.map(count => Int(count))
   if is_ring { wanted[4] = wanted[0] }
-  cells = Cells.new(amounts, is_ring) else panic("the total fits")
-  mirror = Cells.new(amounts.reversed(), is_ring) else panic("the total fits")
+  cells = Cells.new(amounts, [0, 4], is_ring) else panic("the total fits")
+  mirror = Cells.new(amounts.reversed(), [0, 4], is_ring) else panic("the total fits")
   mirrored = afforded(mirror, wanted.reversed().map(count => -count)).reversed()
   for face, flow in afforded(cells, wanted) { expect (flow + mirrored[face]).abs() <= 1 }
 }
@@ -95,7 +117,7 @@ test "a cell may pass on more than it holds" {
 }
 
 test "a shortfall is passed round a ring" {
-  ring = Cells.new([0, 1, 1], true) else panic("the total fits")
+  ring = Cells.new([0, 1, 1], [0, 3], true) else panic("the total fits")
   expect afforded(ring, [9, 9, 0, 9]) == quarters([4, 4, 0, 4])
   expect afforded(ring, [-9, 0, -9, -9]) == quarters([0, 0, -4, 0])
 }
@@ -105,7 +127,8 @@ test "any flows leave the books balanced and no cell negative" (
   steps: List<[i16; 5]>,
   is_ring: Bool,
 ) {
-  var cells = Cells.new(amounts.map(amount => Int(amount)), is_ring) else panic("the total fits")
+  var cells =
+    Cells.new(amounts.map(amount => Int(amount)), [0, 4], is_ring) else panic("the total fits")
   for step in steps {
     var wanted = step.map(count => Int(count))
     if is_ring { wanted[4] = wanted[0] }
