@@ -96,6 +96,9 @@ fn nearest_covered(law: Law, density: F64) -> F64 {
   if density < 0.0 { 0.0 } else if density <= greatest { density } else { greatest }
 }
 
+// The flux at a density that the run may never reach, where it needn't be finite.
+pub fn unchecked_flux(law: Law, density: F64) -> F64 { law.flux(nearest_covered(law, density)) }
+
 pub fn checked_flux(law: Law, density: F64) -> F64 fails Problem {
   claim if succeeds { result == law.flux(counted_as(law, density)) }
 

@@ -11,7 +11,7 @@ pub type Survey { crests: List<Point>, troughs: List<Point>, pub readonly inflec
 
 // The closer samples go down to this part of a unit in a cell, since a jammed cell may hold less
 // than one.
-const finest_part = 0.001
+pub const finest_part = 0.001
 
 // Here and below, `unit` is the density of a single unit.
 pub fn Survey.new(law: Law, low: F64, high: F64, unit: F64) -> Survey fails Problem {

@@ -1,0 +1,81 @@
+// What crosses where two stretches meet: the lesser of one cell's offer and the other's room.
+
+import ./law { Law, unchecked_flux }
+import ./peaks { Height, Point }
+import ./problem { Problem }
+import ./survey { State }
+
+// Where a law's flux peaks in each direction. The heights are fluxes in that direction.
+pub type Crests { rightward: List<Point>, leftward: List<Point> }
+
+// An offer and a room go by densities that no cell may hold, so this surveys all that can be
+// counted, once for the whole run. `unit` is the density of a single unit.
+pub fn Crests.new(law: Law, unit: F64) -> Crests fails Problem {
+  densest = min(F64(Int.max_value()) * unit, law.max_density else F64.max_value())
+  finest = min(survey.finest_part * unit, densest)
+  Crests {
+    rightward: find_crests(finest, densest, density => to_height(unchecked_flux(law, density))),
+    leftward: find_crests(finest, densest, density => to_height(-unchecked_flux(law, density))),
+  }
+}
+
+// A law may have no answer at a density that the run never reaches, and that's no crest.
+fn to_height(flux: F64) -> Height {
+  if flux.is_nan() { -F64.infinity() } else { flux }
+}
+
+// A flux that grows forever has an infinite crest, at an infinite density.
+fn find_crests(finest: F64, densest: F64, flux: fn(F64) -> Height fails Problem) -> List<Point>
+    fails Problem {
+  var samples = peaks.sample(0.0, finest, finest, flux)
+  loop {
+    last = samples[samples.size - 1]
+    next = 2.0 * last.at
+    is_growing = last.height > samples[samples.size - 2].height
+    if last.at < densest {
+      samples.extend(peaks.sample(last.at, min(next, F64.max_value()), finest, flux)[1..])
+    } else if is_growing and next.is_finite() {
+      samples.push(Point { at: next, height: flux(next) })
+    } else {
+      var crests = peaks.find(samples, flux)
+      if is_growing {
+        crests.push(Point { at: F64.infinity(), height: F64.infinity() })
+      }
+
+      return crests
+    }
+  }
+}
+
+// A cell as it would be with left and right swapped.
+fn mirrored(cell: State) -> State { State { ..cell, flux: -cell.flux } }
+
+// The greatest flux at the cell's density or any lower one.
+fn offer(cell: State, crests: [Point]) -> F64 {
+  var greatest = max(cell.flux, 0.0)
+  for crest in crests {
+    if crest.at <= cell.density { greatest = max(greatest, crest.height) }
+  }
+
+  greatest
+}
+
+// The greatest flux at the cell's density or any higher one.
+fn room(cell: State, crests: [Point]) -> F64 {
+  var greatest = max(cell.flux, 0.0)
+  for crest in crests {
+    if crest.at >= cell.density { greatest = max(greatest, crest.height) }
+  }
+
+  greatest
+}
+
+// The crests of the laws on the two sides of a join.
+pub data Join { left: Crests, right: Crests }
+
+// The units that go right in one unit of time, between these two cells.
+pub fn Join.rate(self, left: State, right: State) -> F64 {
+  rightward = min(offer(left, @left.rightward), room(right, @right.rightward))
+  leftward = min(offer(mirrored(right), @right.leftward), room(mirrored(left), @left.leftward))
+  rightward - leftward
+}
