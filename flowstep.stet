@@ -11,6 +11,7 @@ import ./core/limiter as limiters
 import ./core/options as settings
 import ./core/problem
 import ./core/stability
+import ./core/stretch { Regime }
 import ./core/waves { Waves }
 
 pub type Boundary = boundaries.Boundary
@@ -74,6 +75,7 @@ pub fn solve(
 // A row of cells, from left to right, whose time starts at 0.
 pub type Stepper {
   row: Cells,
+  regimes: List<Regime>,
   pub readonly law: Law,
   pub readonly boundary: Boundary,
   pub readonly options: Options,
@@ -88,7 +90,9 @@ pub type Stepper {
 
   // What the caller passed stays as it was, and only `set_ends` changes the ends.
   claim every method {
-    identical(@law, old @law) and identical(@options, old @options)
+    identical(@regimes, old @regimes)
+      and identical(@law, old @law)
+      and identical(@options, old @options)
   }
   claim every method except [set_ends] { identical(@boundary, old @boundary) }
 
@@ -117,7 +121,7 @@ pub fn Stepper.new(
   boundary.check()
   options.check()
   row = Cells.new(amounts, [0, amounts.size], boundary is :ring) else fail :too_many_units
-  Stepper { row, law, boundary, options }
+  Stepper { row, regimes: [Regime { law, options }], law, boundary, options }
 }
 
 // The whole units in each cell now.
@@ -165,10 +169,10 @@ pub fn Stepper.step_toward(edit self, target: F64) -> Step? fails Problem {
   check_time(target, @time)
   if target == @time { return none }
 
-  current = Waves(@row, @law, @boundary, @options)
-  step = stability.longest_step(current, @law, @options, @time, target)
-  prove stability.is_stable(step, @row, @law, @boundary, @options)
-  var flows = current.flows(step.to - step.from)
+  current = [Waves(@row, @row.span(0), @law, @boundary, @options)]
+  step = stability.longest_step(current, @regimes, @time, target)
+  prove stability.is_stable(step, @row, @row.span(0), @regimes[0], @boundary)
+  var flows = current[0].flows(step.to - step.from)
   @row.prevent_overdrafts(edit flows)
   if not @row.transfer(flows) { fail :too_many_units }
   @time = step.to

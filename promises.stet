@@ -97,7 +97,8 @@ pub spec fn Stepper.steps_to(self, after: Stepper, step: Step) -> Bool {
     and step.to == after.time
     and after.steps == @steps + 1
     and after.has_settings(@law, @boundary, @options)
-    and stability.is_stable(step, @row, @law, @boundary, @options)
+    and stability.is_stable(step, @row, @row.span(0), @regimes[0], @boundary)
+    and stability.allows_for_fastest(step, @regimes)
     and @flows_into(after, step)
 }
 
@@ -105,8 +106,8 @@ pub spec fn Stepper.steps_to(self, after: Stepper, step: Step) -> Bool {
 // for what an emptied cell couldn't give. Its ledger has what crossed each end in each direction.
 pub spec fn Stepper.flows_into(self, after: Stepper, step: Step) -> Bool {
   // `returns _` makes this false, and not undefined, if a caller's law panics.
-  Waves(@row, @law, @boundary, @options) returns _
-    and Waves(@row, @law, @boundary, @options) returns current
+  Waves(@row, @row.span(0), @law, @boundary, @options) returns _
+    and Waves(@row, @row.span(0), @law, @boundary, @options) returns current
     and current.flows(step.to - step.from) returns wanted
     and waves.obey_ends(wanted, @boundary, step.to - step.from)
     and after.row.follows(@row, wanted)

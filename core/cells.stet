@@ -160,6 +160,8 @@ pub fn Cells.new(amounts: [Int], edges: [Size], is_ring: Bool) -> Cells? {
   Cells { amounts, edges, is_ring, starting_total: total, ledger: Ledger {}, counts, carries }
 }
 
+pub spec fn Cells.has(self, span: Span) -> Bool { span.first + span.size <= @amounts.size }
+
 pub fn Cells.span(self, stretch: Int) -> Span {
   require 0 <= stretch < @edges.size - 1
 

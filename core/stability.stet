@@ -1,41 +1,59 @@
 // Chooses each step, by the fastest wave that's present or that the step itself would start.
 
 import ./boundary { Boundary }
-import ./cells { Cells }
+import ./cells { Cells, Span }
 import ./clock
 import ./law { Law }
-import ./options { Options }
 import ./problem { Problem }
+import ./stretch { Regime }
 import ./survey
 import ./waves { Waves }
 
-// A step, and the fastest wave that it had to allow for.
+// A step, and the fastest wave that it had to allow for, in any stretch.
 pub data Step { from: F64, to: F64, fastest_wave: F64 }
 
-// Whether no current wave crosses more than the allowed part of a cell in this step. That's the
-// wave in each cell and reservoir, and those that are sampled between them and where an end leads.
+// Whether no current wave of a stretch crosses more than the allowed part of a cell in this step.
+// That's the wave in each cell and reservoir, and those that are sampled between them and where an
+// end leads.
 pub spec fn is_stable(
   step: Step,
   row: Cells,
-  law: Law,
+  span: Span,
+  regime: Regime,
   boundary: Boundary,
-  settings: Options,
 ) -> Bool {
   opaque
 
+  require row.has(span)
+
+  Regime { law, options } = regime
+
   // `returns _` makes this false, and not undefined, if a caller's law panics.
-  (step.to - step.from) * step.fastest_wave <= settings.courant * settings.cell_width
-    and waves.is_speed_limit(step.fastest_wave, row, law, boundary, settings.cell_width)
-    and Waves(row, law, boundary, settings) returns _
-    and Waves(row, law, boundary, settings) returns current
-    and current.covers(row, boundary, settings.cell_width)
-    and survey.is_limit_between(step.fastest_wave, law, current.low, current.high)
-    and allows_for_ends(step, current, law, settings)
+  Waves(row, span, law, boundary, options) returns _
+    and Waves(row, span, law, boundary, options) returns current
+    and current.covers(row, span, boundary, options.cell_width)
+    and any speed: F64 {
+      speed <= step.fastest_wave
+        and allows_for(step.to - step.from, speed, current, regime)
+        and waves.is_speed_limit(speed, row, span, law, boundary, options.cell_width)
+        and survey.is_limit_between(speed, law, current.low, current.high)
+    }
 }
 
-spec fn allows_for_ends(step: Step, current: Waves, law: Law, settings: Options) -> Bool {
-  (low, high) = current.range_after(step.to - step.from)
-  is_limit_beyond(step.fastest_wave, current, law, 1.0 / settings.cell_width, low, high)
+// Whether a step of this length allows for `speed`, and no wave that's present or that an end leads
+// to is faster.
+spec fn allows_for(duration: F64, speed: F64, current: Waves, regime: Regime) -> Bool {
+  (low, high) = current.range_after(duration)
+  duration * speed <= regime.options.courant * regime.options.cell_width
+    and current.fastest <= speed
+    and is_limit_beyond(speed, current, regime.law, 1.0 / regime.options.cell_width, low, high)
+}
+
+// Whether the wave that a step reports is one that it allows for, in some stretch.
+pub spec fn allows_for_fastest(step: Step, regimes: [Regime]) -> Bool {
+  any regime in regimes {
+    (step.to - step.from) * step.fastest_wave <= regime.options.courant * regime.options.cell_width
+  }
 }
 
 // Whether no sampled wave is faster than `speed`, from the present range down to `low` and up to
@@ -80,34 +98,51 @@ spec fn doubled(from: F64, unit: F64, to: F64, times: Int) -> F64 {
   if times <= 0 { from } else { min(2.0 * doubled(from, unit, to, times - 1) + unit, to) }
 }
 
-pub fn longest_step(current: Waves, law: Law, settings: Options, from: F64, target: F64) -> Step
+// The strictest stretch sets the step.
+pub fn longest_step(current: [Waves], regimes: [Regime], from: F64, target: F64) -> Step
     fails Problem {
-  proved require settings.is_valid()
+  proved require current.size == regimes.size > 0
+  proved require every regime in regimes { regime.options.is_valid() }
+  claim if succeeds { result.from == from and from < result.to <= target }
   claim if succeeds {
-    result.from == from
-      and from < result.to <= target
-      and result.fastest_wave >= current.fastest
-      and allows_for_ends(result, current, law, settings)
-      and (result.to - from) * result.fastest_wave <= settings.courant * settings.cell_width
+    every at, regime in regimes {
+      any speed: F64 {
+        speed <= result.fastest_wave and allows_for(result.to - from, speed, current[at], regime)
+      }
+    }
   }
 
-  reach = settings.courant * settings.cell_width
-  speed = max(current.fastest, speed_for_precision(current, settings.cell_width))
-  var to = clock.step_end(from, target, speed, reach) else fail :step_too_short(from)
+  claim if succeeds { allows_for_fastest(result, regimes) }
+
+  var to = target
+  for at, regime in regimes {
+    speed = max(current[at].fastest, speed_for_precision(current[at], regime.options.cell_width))
+    to = clock.step_end(from, to, speed, regime.reach()) else fail :step_too_short(from)
+  }
+
   loop {
-    started = fastest_started(current, law, 1.0 / settings.cell_width, to - from)
-    fastest_wave = max(current.fastest, started)
-    prove if (to - from) * fastest_wave <= reach {
-      started < F64.infinity() and started <= fastest_wave
+    var allowed = to, fastest_wave = 0.0, suits_all = true
+    for at, regime in regimes {
+      started = fastest_started(current[at], regime.law, regime.unit(), to - from)
+      speed = max(current[at].fastest, started)
+      if (to - from) * speed <= regime.reach() {
+        prove started < F64.infinity() and started <= speed
+        fastest_wave = max(fastest_wave, speed)
+      } else {
+        suits_all = false
+        allowed = min(allowed, shortened(from, to, speed, regime.reach()))
+      }
     }
 
-    if (to - from) * fastest_wave <= reach { return Step { from, to, fastest_wave } }
-
-    // A step that's far too long starts waves that a stable one never would, so it's at most
-    // halved.
-    half = clock.step_end(from, to, 2.0, to - from) else fail :step_too_short(from)
-    to = max(clock.step_end(from, to, fastest_wave, reach) else half, half)
+    if suits_all { return Step { from, to, fastest_wave } }
+    to = allowed
   }
+}
+
+// A step that's far too long starts waves that a stable one never would, so it's at most halved.
+fn shortened(from: F64, to: F64, speed: F64, reach: F64) -> F64 fails Problem {
+  half = clock.step_end(from, to, 2.0, to - from) else fail :step_too_short(from)
+  max(clock.step_end(from, to, speed, reach) else half, half)
 }
 
 // The last bit of a flow of this many units is worth a sixteenth of a unit.

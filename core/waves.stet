@@ -1,4 +1,4 @@
-// The waves at each face at one moment, and the flows that they make in a step.
+// The waves at each face of one stretch at one moment, and the flows that they make in a step.
 //
 // This is Sweby's flux-limited scheme on Godunov's flux. The jump in flux at a face is split into a
 // wave that goes right and one that goes left, and each adds a second-order correction whose slope
@@ -6,7 +6,7 @@
 // the law is never asked about a density outside the range that's present.
 
 import ./boundary { Boundary }
-import ./cells { Cells, Flow }
+import ./cells { Cells, Flow, Span }
 import ./law { Law, checked_flux, checked_speed, is_limit_at }
 import ./limiter { Limiter }
 import ./options { Options }
@@ -59,40 +59,60 @@ fn density_of(row: Cells, cell: Int, cell_width: F64) -> F64 {
 // Whether `holds` is true of the density of every cell and every reservoir.
 spec fn all_present(
   row: Cells,
+  span: Span,
   boundary: Boundary,
   cell_width: F64,
   holds: fn(F64) -> Bool,
 ) -> Bool {
+  require row.has(span)
+
   (if boundary is :ends(:reservoir(density), _) { holds(density) })
     and (if boundary is :ends(_, :reservoir(density)) { holds(density) })
-    and every cell in 0..row.amounts.size { holds(row.density(cell, cell_width)) }
+    and every cell in 0..span.size { holds(row.density(span.first + cell, cell_width)) }
 }
 
 // Whether no cell's wave is faster than `speed`, and no reservoir's.
 pub spec fn is_speed_limit(
   speed: F64,
   row: Cells,
+  span: Span,
   law: Law,
   boundary: Boundary,
   cell_width: F64,
 ) -> Bool {
-  all_present(row, boundary, cell_width, density => is_limit_at(speed, law, density))
+  require row.has(span)
+
+  all_present(row, span, boundary, cell_width, density => is_limit_at(speed, law, density))
 }
 
 // Whether the range leaves out no density that's present, and each cell beside a closed or fed end
 // is known to be forced.
-pub spec fn Waves.covers(self, row: Cells, boundary: Boundary, cell_width: F64) -> Bool {
+pub spec fn Waves.covers(
+  self,
+  row: Cells,
+  span: Span,
+  boundary: Boundary,
+  cell_width: F64,
+) -> Bool {
+  require row.has(span)
+
   identical(@cell_width, cell_width)
-    and all_present(row, boundary, cell_width, density => not (density < @low or density > @high))
-    and (if boundary is :ends(:closed | :feed(_), _) { @watches(row, 0) })
-    and (if boundary is :ends(_, :closed | :feed(_)) { @watches(row, row.amounts.size - 1) })
+    and all_present(
+      row,
+      span,
+      boundary,
+      cell_width,
+      density => not (density < @low or density > @high),
+    )
+    and (if boundary is :ends(:closed | :feed(_), _) { @watches(row, span, 0) })
+    and (if boundary is :ends(_, :closed | :feed(_)) { @watches(row, span, span.size - 1) })
 }
 
-spec fn Waves.watches(self, row: Cells, index: Int) -> Bool {
-  require 0 <= index < row.amounts.size
+spec fn Waves.watches(self, row: Cells, span: Span, index: Int) -> Bool {
+  require row.has(span), 0 <= index < span.size
 
   any cell in @forced_cells {
-    cell.index == index and identical(cell.density, row.density(index, @cell_width))
+    cell.index == index and identical(cell.density, row.density(span.first + index, @cell_width))
   }
 }
 
@@ -146,25 +166,28 @@ spec fn is_past_counting(grains: Int) -> Bool {
   grains > (Int.max_value() + 1) * cells.grains_per_unit
 }
 
-pub fn Waves.new(row: Cells, law: Law, boundary: Boundary, options: Options) -> Waves
+// The boundary is that of the cells in `span`, which are numbered from 0 here.
+pub fn Waves.new(row: Cells, span: Span, law: Law, boundary: Boundary, options: Options) -> Waves
     fails Problem {
+  proved require row.has(span)
+
   // Overflow can make the speed NaN, and then no step is taken.
   claim if succeeds and not result.fastest.is_nan() {
-    is_speed_limit(result.fastest, row, law, boundary, options.cell_width)
+    is_speed_limit(result.fastest, row, span, law, boundary, options.cell_width)
       and survey.is_limit_between(result.fastest, law, result.low, result.high)
   }
 
-  claim if succeeds { result.covers(row, boundary, options.cell_width) }
+  claim if succeeds { result.covers(row, span, boundary, options.cell_width) }
 
   claim if succeeds {
-    result.faces.size == row.amounts.size + 3
-      and result.is_ring == row.is_ring
+    result.faces.size == span.size + 3
+      and result.is_ring == (boundary is :ring)
       and result.has_ends(boundary)
   }
 
   cell_width = options.cell_width
-  size = row.amounts.size
-  densities = densities_with_ends(row, boundary, cell_width)
+  size = span.size
+  densities = densities_with_ends(row, span, boundary, cell_width)
   (low, high) = range_of(densities)
   unit = 1.0 / cell_width
   surveyed = Survey(law, low, high, unit)
@@ -178,7 +201,7 @@ pub fn Waves.new(row: Cells, law: Law, boundary: Boundary, options: Options) -> 
     left = right
   }
 
-  if row.is_ring {
+  if boundary is :ring {
     faces[0] = faces[size]
     faces[size + 2] = faces[2]
   }
@@ -202,7 +225,7 @@ pub fn Waves.new(row: Cells, law: Law, boundary: Boundary, options: Options) -> 
   Waves {
     faces,
     forced_cells,
-    is_ring: row.is_ring,
+    is_ring: boundary is :ring,
     limiter,
     cell_width,
     low,
@@ -213,20 +236,26 @@ pub fn Waves.new(row: Cells, law: Law, boundary: Boundary, options: Options) -> 
 }
 
 // The cells' densities, with one more beyond each end.
-fn densities_with_ends(row: Cells, boundary: Boundary, cell_width: F64) -> List<F64> {
-  claim result.size == row.amounts.size + 2
+fn densities_with_ends(row: Cells, span: Span, boundary: Boundary, cell_width: F64) -> List<F64> {
+  proved require row.has(span)
+  claim result.size == span.size + 2
   claim if boundary is :ends(:reservoir(density), _) { identical(result[0], density) }
   claim if boundary is :ends(_, :reservoir(density)) { identical(result[result.size - 1], density) }
-  claim every cell in 0..row.amounts.size {
-    identical(result[cell + 1], row.density(cell, cell_width))
+  claim every cell in 0..span.size {
+    identical(result[cell + 1], row.density(span.first + cell, cell_width))
   }
 
-  size = row.amounts.size
-  (before, after) =
-    boundary.outside(density_of(row, 0, cell_width), density_of(row, size - 1, cell_width))
+  Span { first, size } = span
+  (before, after) = boundary.outside(
+    density_of(row, first, cell_width),
+    density_of(row, first + size - 1, cell_width),
+  )
 
   var densities = List.filled(size + 2, before)
-  for cell in 0..size { densities[cell + 1] = density_of(row, cell, cell_width) }
+  for cell in 0..size {
+    densities[cell + 1] = density_of(row, first + cell, cell_width)
+  }
+
   densities[size + 1] = after
   densities
 }
