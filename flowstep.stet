@@ -6,18 +6,20 @@ part promises
 
 import ./core/boundary as boundaries
 import ./core/cells { Cells }
+import ./core/join as joining { Join }
 import ./core/law as laws
 import ./core/limiter as limiters
 import ./core/options as settings
+import ./core/plan
 import ./core/problem
 import ./core/stability
-import ./core/stretch { Regime }
-import ./core/waves { Waves }
+import ./core/stretch as layout { Regime }
 
 pub type Boundary = boundaries.Boundary
 pub type Count = cells.Count
 pub type Crossings = cells.Crossings
 pub type End = boundaries.End
+pub type JoinCount = cells.JoinCount
 pub type Law = laws.Law
 pub type Ledger = cells.Ledger
 pub type Limiter = limiters.Limiter
@@ -25,12 +27,25 @@ pub type Options = settings.Options
 pub type Problem = problem.Problem
 pub type Setting = problem.Setting
 pub type Step = stability.Step
+pub type Stretch = layout.Stretch
 
 // The cells at one time, with the ledger and the count of steps from the start up to then.
 pub data Snapshot { time: F64, amounts: List<Int>, ledger: Ledger, steps: Int }
 
 // The ledger is for the whole run, so it's the same as the last snapshot's.
 pub data Solution { snapshots: List<Snapshot>, ledger: Ledger }
+
+// A snapshot that also has the counts at each join. It's a type of its own because a new field in
+// Snapshot would break a caller's pattern that names all of them.
+pub data RowSnapshot {
+  time: F64,
+  amounts: List<Int>,
+  ledger: Ledger,
+  counts: List<JoinCount>,
+  steps: Int,
+}
+
+pub data RowSolution { snapshots: List<RowSnapshot>, ledger: Ledger }
 
 // Starts from `amounts` at time 0, and returns a snapshot at each of `times`, which must be in
 // order.
@@ -53,11 +68,7 @@ pub fn solve(
   claim if succeeds and result.snapshots.last() is some(last) { result.ledger == last.ledger }
 
   var stepper = Stepper(amounts, law, boundary, options)
-
-  // A bad time is refused now, and not after a long run up to it.
-  for at, time in times {
-    check_time(time, if at == 0 { 0.0 } else { times[at - 1] })
-  }
+  check_times(times)
 
   spec start = stepper
   var snapshots = List<Snapshot>()
@@ -72,17 +83,39 @@ pub fn solve(
   Solution { snapshots, ledger: stepper.ledger() }
 }
 
+// The same as `solve`, for a row of one or more stretches, from left to right.
+pub fn solve_row(
+  stretches: [Stretch],
+  boundary: Boundary,
+  times: [F64],
+  options: Options = Options {},
+) -> RowSolution fails Problem {
+  var stepper = Stepper.of_row(stretches, boundary, options)
+  check_times(times)
+
+  var snapshots = List<RowSnapshot>()
+  for time in times {
+    stepper.advance_to(time)
+    snapshots.push(stepper.row_snapshot())
+  }
+
+  RowSolution { snapshots, ledger: stepper.ledger() }
+}
+
 // A row of cells, from left to right, whose time starts at 0.
 pub type Stepper {
   row: Cells,
   regimes: List<Regime>,
-  pub readonly law: Law,
+  joins: List<Join>,
+  pub readonly law: Law,  // If there are several stretches, this is the first one's.
   pub readonly boundary: Boundary,
   pub readonly options: Options,
   pub readonly time: F64 = 0.0,
   pub readonly steps: Int = 0,
 }
   claim @row.is_ring == (@boundary is :ring) and @options.is_valid()
+  claim @regimes.size == @row.edges.size - 1 and @joins.size == @row.counts.size
+  claim every regime in @regimes { regime.options.is_valid() }
   claim every method {
     @starting_total() == (old self).starting_total()
       and @amounts().size == (old self).amounts().size
@@ -116,12 +149,38 @@ pub fn Stepper.new(
       and options.is_valid())
 
   if amounts.is_empty() { fail :no_cells }
+  begin(amounts, [0, amounts.size], [Regime { law, options }], boundary, options)
+}
+
+// Starts a row of one or more stretches, from left to right.
+pub fn Stepper.of_row(
+  stretches: [Stretch],
+  boundary: Boundary,
+  options: Options = Options {},
+) -> Stepper fails Problem {
+  if stretches.is_empty() or stretches.any(stretch => stretch.amounts.is_empty()) { fail :no_cells }
+  (amounts, edges) = layout.end_to_end(stretches)
+  regimes = stretches.map(stretch => layout.regime_of(stretch, options))
+  begin(amounts, edges, regimes, boundary, options)
+}
+
+fn begin(
+  amounts: [Int],
+  edges: [Size],
+  take regimes: List<Regime>,
+  boundary: Boundary,
+  options: Options,
+) -> Stepper fails Problem {
+  proved require cells.divide(edges, amounts.size), regimes.size == edges.size - 1
+
   if amounts.find_where(amount => amount < 0) is some(cell) { fail :negative_amount(cell) }
-  law.check()
+  for regime in regimes { regime.law.check() }
   boundary.check()
+  for regime in regimes { regime.options.check() }
   options.check()
-  row = Cells.new(amounts, [0, amounts.size], boundary is :ring) else fail :too_many_units
-  Stepper { row, regimes: [Regime { law, options }], law, boundary, options }
+  row = Cells.new(amounts, edges, boundary is :ring) else fail :too_many_units
+  joins = joining.between(regimes, row.is_ring)
+  Stepper { row, law: regimes[0].law, regimes, joins, boundary, options }
 }
 
 // The whole units in each cell now.
@@ -135,12 +194,25 @@ pub fn Stepper.amounts(self) -> [Int] {
 // The whole units that have crossed each end since the start.
 pub fn Stepper.ledger(self) -> Ledger { @row.ledger }
 
+// The whole units that have crossed each join since the start.
+pub fn Stepper.counts(self) -> [JoinCount] { @row.counts }
+
 pub fn Stepper.starting_total(self) -> Int { @row.starting_total }
 
 pub fn Stepper.snapshot(self) -> Snapshot {
   claim result.accounts_for(@amounts().size, @starting_total()) and result.shows(self)
 
   Snapshot { time: @time, amounts: @row.amounts, ledger: @row.ledger, steps: @steps }
+}
+
+pub fn Stepper.row_snapshot(self) -> RowSnapshot {
+  RowSnapshot {
+    time: @time,
+    amounts: @row.amounts,
+    ledger: @row.ledger,
+    counts: @row.counts,
+    steps: @steps,
+  }
 }
 
 // Changes what happens at the ends from now on, as when a light turns green. No fraction is lost.
@@ -169,11 +241,7 @@ pub fn Stepper.step_toward(edit self, target: F64) -> Step? fails Problem {
   check_time(target, @time)
   if target == @time { return none }
 
-  current = [Waves(@row, @row.span(0), @law, @boundary, @options)]
-  step = stability.longest_step(current, @regimes, @time, target)
-  prove stability.is_stable(step, @row, @row.span(0), @regimes[0], @boundary)
-  var flows = current[0].flows(step.to - step.from)
-  @row.prevent_overdrafts(edit flows)
+  (step, flows) = plan.next_step(@row, @regimes, @joins, @boundary, @time, target)
   if not @row.transfer(flows) { fail :too_many_units }
   @time = step.to
   @steps += 1
@@ -196,6 +264,13 @@ pub fn Stepper.advance_to(edit self, target: F64) fails Problem {
     } by {
       leads_on(start, before, self, step)
     }
+  }
+}
+
+// A bad time is refused at once, and not after a long run up to it.
+fn check_times(times: [F64]) fails Problem {
+  for at, time in times {
+    check_time(time, if at == 0 { 0.0 } else { times[at - 1] })
   }
 }
 

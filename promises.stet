@@ -97,18 +97,18 @@ pub spec fn Stepper.steps_to(self, after: Stepper, step: Step) -> Bool {
     and step.to == after.time
     and after.steps == @steps + 1
     and after.has_settings(@law, @boundary, @options)
-    and stability.is_stable(step, @row, @row.span(0), @regimes[0], @boundary)
-    and stability.allows_for_fastest(step, @regimes)
+    and identical(after.regimes, @regimes)
+    and identical(after.joins, @joins)
+    and plan.is_stable(step, @row, @regimes, @joins, @boundary)
     and @flows_into(after, step)
 }
 
-// Whether `after` has all that the law and the ends move in `step`, down to the last fraction, but
-// for what an emptied cell couldn't give. Its ledger has what crossed each end in each direction.
+// Whether `after` has all that the laws, joins and ends move in `step`, down to the last fraction,
+// but for what an emptied cell couldn't give. Its ledger and counts have what crossed each end and
+// join in each direction.
 pub spec fn Stepper.flows_into(self, after: Stepper, step: Step) -> Bool {
-  // `returns _` makes this false, and not undefined, if a caller's law panics.
-  Waves(@row, @row.span(0), @law, @boundary, @options) returns _
-    and Waves(@row, @row.span(0), @law, @boundary, @options) returns current
-    and current.flows(step.to - step.from) returns wanted
-    and waves.obey_ends(wanted, @boundary, step.to - step.from)
-    and after.row.follows(@row, wanted)
+  any wanted: List<cells.Flow> {
+    plan.calls_for(wanted, @row, @regimes, @joins, @boundary, step.to - step.from)
+      and after.row.follows(@row, wanted)
+  }
 }

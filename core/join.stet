@@ -1,8 +1,9 @@
 // What crosses where two stretches meet: the lesser of one cell's offer and the other's room.
 
+import ./cells
 import ./law { Law, unchecked_flux }
 import ./peaks { Height, Point }
-import ./problem { Problem }
+import ./stretch { Regime }
 import ./survey { State }
 
 // Where a law's flux peaks in each direction. The heights are fluxes in that direction.
@@ -10,7 +11,7 @@ pub type Crests { rightward: List<Point>, leftward: List<Point> }
 
 // An offer and a room go by densities that no cell may hold, so this surveys all that can be
 // counted, once for the whole run. `unit` is the density of a single unit.
-pub fn Crests.new(law: Law, unit: F64) -> Crests fails Problem {
+fn Crests.new(law: Law, unit: F64) -> Crests {
   densest = min(F64(Int.max_value()) * unit, law.max_density else F64.max_value())
   finest = min(survey.finest_part * unit, densest)
   Crests {
@@ -25,8 +26,7 @@ fn to_height(flux: F64) -> Height {
 }
 
 // A flux that grows forever has an infinite crest, at an infinite density.
-fn find_crests(finest: F64, densest: F64, flux: fn(F64) -> Height fails Problem) -> List<Point>
-    fails Problem {
+fn find_crests(finest: F64, densest: F64, flux: fn(F64) -> Height) -> List<Point> {
   var samples = peaks.sample(0.0, finest, finest, flux)
   loop {
     last = samples[samples.size - 1]
@@ -72,6 +72,15 @@ fn room(cell: State, crests: [Point]) -> F64 {
 
 // The crests of the laws on the two sides of a join.
 pub data Join { left: Crests, right: Crests }
+
+// A row's joins, from the left. A single stretch has none, so its law isn't surveyed.
+pub fn between(regimes: [Regime], is_ring: Bool) -> List<Join> {
+  if regimes.size == 1 { return [] }
+  crests = regimes.map(regime => Crests(regime.law, regime.unit()))
+  List.filled_by(cells.join_count(regimes.size, is_ring), at => {
+    Join { left: crests[at], right: crests[(at + 1) % crests.size] }
+  })
+}
 
 // The units that go right in one unit of time, between these two cells.
 pub fn Join.rate(self, left: State, right: State) -> F64 {

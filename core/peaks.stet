@@ -1,8 +1,6 @@
 // Finds the peaks of a function that can only be called. A law needs this twice: its fastest wave
 // and its greatest flow can each lie between the densities that the cells hold.
 
-import ./problem { Problem }
-
 // Two peaks that are closer than one of these parts of the range may be taken for one.
 const parts = 64
 
@@ -27,8 +25,8 @@ pub spec fn place(low: F64, high: F64, part: Int) -> F64 {
 
 // Calls `f` from `low` to `high`, in order: at the evenly spaced places, and between any two that
 // are far apart for their size, as far down as `finest`.
-pub fn sample(low: F64, high: F64, finest: F64, f: fn(F64) -> Height fails Problem) -> List<Point>
-    fails Problem {
+pub fn sample<E>(low: F64, high: F64, finest: F64, f: fn(F64) -> Height fails E) -> List<Point>
+    fails E {
   claim if succeeds {
     every part in 0..=64 {
       f(place(low, high, part)) returns height and reach(result, height)
@@ -58,7 +56,7 @@ spec fn reach(points: [Point], height: F64) -> Bool {
 
 // Returns the local maxima that these samples of `f` lead to, including any at the ends. It never
 // calls `f` outside their range, where a law may not be defined.
-pub fn find(samples: [Point], f: fn(F64) -> Height fails Problem) -> List<Point> fails Problem {
+pub fn find<E>(samples: [Point], f: fn(F64) -> Height fails E) -> List<Point> fails E {
   // No sample is higher than the highest peak.
   claim if succeeds {
     every point in samples { reach(result, point.height) }
@@ -85,7 +83,7 @@ pub fn find(samples: [Point], f: fn(F64) -> Height fails Problem) -> List<Point>
 
 // A golden-section search. A tie goes to the lower density, since laws tend to be flat above some
 // greatest one.
-fn narrow(low: F64, high: F64, f: fn(F64) -> Height fails Problem) -> Point fails Problem {
+fn narrow<E>(low: F64, high: F64, f: fn(F64) -> Height fails E) -> Point fails E {
   var from = low, to = high
   var lower = probe(to, from, f), upper = probe(from, to, f)
   for _ in 0..narrowing_rounds {
@@ -103,7 +101,7 @@ fn narrow(low: F64, high: F64, f: fn(F64) -> Height fails Problem) -> Point fail
   higher(lower, upper)
 }
 
-fn probe(from: F64, toward: F64, f: fn(F64) -> Height fails Problem) -> Point fails Problem {
+fn probe<E>(from: F64, toward: F64, f: fn(F64) -> Height fails E) -> Point fails E {
   at = from + (toward - from) * golden_fraction
   Point { at, height: f(at) }
 }

@@ -52,7 +52,7 @@ pub type Waves {
   pub readonly largest_flux: F64,
 }
 
-fn density_of(row: Cells, cell: Int, cell_width: F64) -> F64 {
+pub fn density_of(row: Cells, cell: Int, cell_width: F64) -> F64 {
   row.fractional_amount(cell) / cell_width
 }
 

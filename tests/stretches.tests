@@ -1,0 +1,147 @@
+// Rows of several stretches, in cases whose answers are known.
+
+import flowstep { Boundary, JoinCount, Law, Ledger, Options, RowSnapshot, Stepper, Stretch }
+
+const tank = Boundary.ends(:closed, :closed)
+
+pub fn road(cells: Int, cars: Int, jam: F64, speed: F64 = 1.0) -> Stretch {
+  Stretch { amounts: List.filled(cells, cars), law: Law.traffic(speed, jam) }
+}
+
+pub fn pipe(amounts: [Int], speed: F64, cell_width: F64? = none) -> Stretch {
+  Stretch { amounts, law: Law.drift(speed), cell_width }
+}
+
+pub fn rightward(counts: [Int]) -> List<JoinCount> {
+  counts.map(count => JoinCount { rightward: count })
+}
+
+fn at_time(time: F64, stretches: [Stretch], boundary: Boundary) -> RowSnapshot {
+  flowstep.solve_row(stretches, boundary, [time]).snapshots[0]
+}
+
+test "a queue grows backward from a lane drop" {
+  end = at_time(50.0, [road(10, 60, 200.0), road(5, 64, 128.0)], :ends(:reservoir(60.0), :open))
+  expect end.ledger.inflow() == 2100 and end.ledger.outflow() == 1600
+  expect end.counts == rightward([1600]) and end.amounts[..10].sum() == 1100
+  expect end.amounts[..3] == [60; 3] and end.amounts[7..10] == [160; 3]
+  expect end.amounts[10..] == [64; 5]
+}
+
+test "a lane drop's mirror image counts leftward" {
+  row = [road(5, 64, 128.0, speed: -1.0), road(10, 60, 200.0, speed: -1.0)]
+  end = at_time(50.0, row, :ends(:open, :reservoir(60.0)))
+  expect end.ledger.right.inflow == 2100 and end.ledger.left.outflow == 1600
+  expect end.counts == [JoinCount { leftward: 1600 }] and end.amounts[5..].sum() == 1100
+}
+
+test "a step allows for a wave that only the join starts" {
+  row = [road(3, 100, 200.0), road(3, 64, 128.0)]
+  ends = Boundary.ends(:reservoir(100.0), :open)
+  end = at_time(100.0, row, ends)
+  expect end.amounts == [160, 160, 160, 64, 64, 64]
+  expect end.ledger.inflow() == 3380 and end.counts == rightward([3200])
+
+  var stepper = Stepper.of_row(row, ends)
+  while stepper.step_toward(100.0) is not none { expect stepper.amounts().all(cars => cars <= 161) }
+  expect stepper.row_snapshot() == end
+}
+
+test "dye enters a slower pipe, whose finer cells set the step" {
+  row = [pipe([10; 4], 2.0), pipe([0; 4], 1.0, cell_width: 0.25)]
+  var dye = Stepper.of_row(row, :ends(:reservoir(10.0), :open))
+  step = dye.step_toward(100.0) else panic("there's time left")
+  expect step.to == 0.225 and step.fastest_wave == 2.0
+  dye.advance_to(100.0)
+  expect dye.amounts() == [10, 10, 10, 10, 5, 5, 5, 5] and dye.counts() == rightward([2000])
+  expect dye.ledger().inflow() == 2000 and dye.ledger().outflow() == 1980
+}
+
+test "a stretch that gives no width takes the options'" {
+  row = [pipe([1], 1.0, cell_width: 8.0), pipe([1], 1.0)]
+  var dye = Stepper.of_row(row, :ring, Options { cell_width: 4.0, courant: 0.5 })
+  expect dye.step_toward(100.0)?.to == 2.0
+}
+
+fn triangle_flux(density: F64, is_strict: Bool) -> F64 {
+  if is_strict and density > 60.0 { panic("the law was asked about a density above its range") }
+  max(min(density, (60.0 - density) / 5.0), 0.0)
+}
+
+fn triangle_speed(density: F64, is_strict: Bool) -> F64 {
+  if is_strict and density > 60.0 { panic("the law was asked about a density above its range") }
+  if density <= 10.0 { 1.0 } else { -0.2 }
+}
+
+test "a queue backs up through two joins" {
+  is_strict = each(false, true)
+  law = Law {
+    flux: triangle_flux(_, is_strict),
+    wave_speed: triangle_speed(_, is_strict),
+    max_density: if is_strict { 60.0 } else { none },
+  }
+
+  row = [road(3, 0, 200.0), road(1, 0, 100.0), Stretch { amounts: [0, 0], law }]
+  end = at_time(1000.0, row, :ends(:reservoir(60.0), :closed))
+  expect end.amounts == [200, 200, 200, 100, 60, 60]
+  expect end.ledger.inflow() == 820 and end.counts == rightward([220, 120])
+}
+
+test "a ring of several stretches has a join from the last to the first" {
+  end = at_time(10.0, [pipe([20; 4], 2.0), pipe([40; 4], 1.0)], :ring)
+  expect end.amounts == [20, 20, 20, 20, 40, 40, 40, 40]
+  expect end.counts == rightward([400, 400]) and end.ledger == Ledger {}
+}
+
+test "a single stretch has no joins" {
+  expect at_time(1.0, [pipe([3, 4], 1.0)], each(tank, :ring)).counts == []
+}
+
+test "where flows meet, neither has room for the other" {
+  end = at_time(100.0, [pipe([10, 10], 1.0), pipe([5, 5], -1.0)], tank)
+  expect end.amounts == [0, 20, 10, 0] and end.counts == [JoinCount {}]
+}
+
+test "a join that starts no wave doesn't shorten the step" {
+  end = at_time(1000.0, [road(2, 100, 200.0), road(2, 50, 100.0, speed: 2.0)], :ends(:open, :open))
+  expect end.steps == 1 and end.amounts == [100, 100, 50, 50] and end.counts == rightward([50_000])
+}
+
+test "a pump of any strength shares its cell with a join" {
+  fifth = each(20, 1 << 59)
+  pump = flowstep.End.feed(-20.0 * F64(fifth))
+  whole_cells = Options { courant: 1.0 }
+  var east =
+    Stepper.of_row([pipe([5 * fifth], 1.0), pipe([0], 1.0)], :ends(pump, :closed), whole_cells)
+  east.advance_to(1.0)
+  expect east.amounts() == [0, fifth] and east.counts() == rightward([fifth])
+
+  var west =
+    Stepper.of_row([pipe([0], -1.0), pipe([5 * fifth], -1.0)], :ends(:closed, pump), whole_cells)
+  west.advance_to(1.0)
+  expect west.amounts() == [fifth, 0] and west.counts() == [JoinCount { leftward: fifth }]
+}
+
+test "a step that would overflow a join's count fails, and changes nothing" {
+  var ring = Stepper.of_row(List.filled(2, pipe([1 << 61], 1.0)), :ring, Options { courant: 1.0 })
+  ring.advance_to(3.0)
+  before = ring.row_snapshot()
+  expect ring.advance_to(9.0) fails :too_many_units
+  expect ring.row_snapshot() == before and before.counts == rightward([3 << 61; 2])
+}
+
+test "a bad row is refused" {
+  first = pipe([1, 2], 1.0)
+  expect Stepper.of_row([], tank) fails :no_cells
+  expect Stepper.of_row([pipe([1], 1.0), pipe([], 1.0)], tank) fails :no_cells
+  expect Stepper.of_row([first, pipe([3, -4], 1.0)], tank) fails :negative_amount(3)
+  expect Stepper.of_row([first, pipe([Int.max_value()], 1.0)], tank) fails :too_many_units
+  expect flowstep.solve_row([first, first], :ring, [1e15, 2.0]) fails :bad_time(_)
+
+  bad = each(0.0, -1.0, F64.nan(), F64.infinity())
+  expect Stepper.of_row([first, pipe([3], 1.0, cell_width: bad)], tank) fails :bad_setting(
+    :cell_width
+  )
+  unbounded = Stretch { ..first, law: Law { ..first.law, max_density: bad } }
+  expect Stepper.of_row([first, unbounded], tank) fails :bad_setting(:max_density)
+}
