@@ -16,6 +16,8 @@ import ./core/stability
 import ./core/stretch as layout { Regime }
 
 pub type Boundary = boundaries.Boundary
+pub type Cap = joining.Cap
+pub type CapProblem = problem.CapProblem
 pub type Count = cells.Count
 pub type Crossings = cells.Crossings
 pub type End = boundaries.End
@@ -89,8 +91,9 @@ pub fn solve_row(
   boundary: Boundary,
   times: [F64],
   options: Options = Options {},
-) -> RowSolution fails Problem {
-  var stepper = Stepper.of_row(stretches, boundary, options)
+  caps: [Cap] = [],
+) -> RowSolution fails Problem | CapProblem {
+  var stepper = Stepper.of_row(stretches, boundary, options, caps)
   check_times(times)
 
   var snapshots = List<RowSnapshot>()
@@ -121,13 +124,14 @@ pub type Stepper {
       and @amounts().size == (old self).amounts().size
   }
 
-  // What the caller passed stays as it was, and only `set_ends` changes the ends.
+  // What the caller passed stays as it was. Only `set_ends` changes the ends, and `set_cap` a cap.
   claim every method {
     identical(@regimes, old @regimes)
       and identical(@law, old @law)
       and identical(@options, old @options)
   }
   claim every method except [set_ends] { identical(@boundary, old @boundary) }
+  claim every method except [set_cap] { identical(@joins, old @joins) }
 
   claim every method { may_follow(@ledger(), (old self).ledger(), old @boundary) }
 
@@ -157,11 +161,14 @@ pub fn Stepper.of_row(
   stretches: [Stretch],
   boundary: Boundary,
   options: Options = Options {},
-) -> Stepper fails Problem {
+  caps: [Cap] = [],
+) -> Stepper fails Problem | CapProblem {
   if stretches.is_empty() or stretches.any(stretch => stretch.amounts.is_empty()) { fail :no_cells }
   (amounts, edges) = layout.end_to_end(stretches)
   regimes = stretches.map(stretch => layout.regime_of(stretch, options))
-  begin(amounts, edges, regimes, boundary, options)
+  var stepper = begin(amounts, edges, regimes, boundary, options)
+  for cap in caps { stepper.set_cap(cap.join, cap.rate) }
+  stepper
 }
 
 fn begin(
@@ -227,6 +234,23 @@ pub fn Stepper.set_ends(edit self, left: End, right: End) fails Problem {
   boundary = Boundary.ends(left, right)
   boundary.check()
   @boundary = boundary
+}
+
+// Sets the most units that may cross a join in one unit of time from now on, or lifts that limit if
+// `rate` is none. No fraction is lost.
+pub fn Stepper.set_cap(edit self, join: Int, rate: F64?) fails CapProblem {
+  claim succeeds == (0 <= join < @counts().size and joining.is_valid_cap(rate))
+  claim if fails { identical(self, old self) }
+  claim identical(@row, old @row) and identical(@time, old @time) and @steps == old @steps
+  claim if succeeds {
+    every at, before in old @joins {
+      @joins[at].has_sides_of(before)
+        and identical(@joins[at].cap, if at == join { rate } else { before.cap })
+    }
+  }
+
+  if not (0 <= join < @joins.size) { fail :no_such_join(join) }
+  @joins[join].set_cap(rate)
 }
 
 // Takes the longest stable step that doesn't pass `target`, or returns none if that's the time

@@ -3,6 +3,7 @@
 import ./cells
 import ./law { Law, unchecked_flux }
 import ./peaks { Height, Point }
+import ./problem { CapProblem }
 import ./stretch { Regime }
 import ./survey { State }
 
@@ -70,8 +71,29 @@ fn room(cell: State, crests: [Point]) -> F64 {
   greatest
 }
 
-// The crests of the laws on the two sides of a join.
-pub data Join { left: Crests, right: Crests }
+// The most units that may cross a join in one unit of time, in either direction.
+pub data Cap { join: Int, rate: F64 }
+
+pub spec fn is_valid_cap(rate: F64?) -> Bool {
+  if rate is some(most) { 0.0 <= most < F64.infinity() }
+}
+
+// `left` and `right` are the crests of the laws on its two sides.
+pub type Join { left: Crests, right: Crests, pub readonly cap: F64? = none }
+  claim is_valid_cap(@cap)
+
+// Whether this is `other` in all but its cap.
+pub spec fn Join.has_sides_of(self, other: Join) -> Bool {
+  identical(@left, other.left) and identical(@right, other.right)
+}
+
+pub fn Join.set_cap(edit self, rate: F64?) fails CapProblem {
+  claim succeeds == is_valid_cap(rate)
+  claim @has_sides_of(old self) and identical(@cap, if succeeds { rate } else { old @cap })
+
+  if rate is some(most) and not (most.is_finite() and most >= 0.0) { fail :bad_cap(most) }
+  @cap = rate
+}
 
 // A row's joins, from the left. A single stretch has none, so its law isn't surveyed.
 pub fn between(regimes: [Regime], is_ring: Bool) -> List<Join> {
@@ -86,5 +108,6 @@ pub fn between(regimes: [Regime], is_ring: Bool) -> List<Join> {
 pub fn Join.rate(self, left: State, right: State) -> F64 {
   rightward = min(offer(left, @left.rightward), room(right, @right.rightward))
   leftward = min(offer(mirrored(right), @right.leftward), room(mirrored(left), @left.leftward))
-  rightward - leftward
+  most = @cap else F64.infinity()
+  (rightward - leftward).clamp(-most, most)
 }

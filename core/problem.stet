@@ -36,3 +36,18 @@ Problem is Shown {
     }
   }
 }
+
+// Why a cap was refused. These aren't cases of Problem, since that would break a caller's match
+// that names all of those.
+pub type CapProblem =
+  | no_such_join(Int)
+  | bad_cap(F64)  // This cap isn't finite, or is below 0.
+
+CapProblem is Shown {
+  fn text(self) -> Text {
+    match self {
+      :no_such_join(join) => "the row has no join {join}"
+      :bad_cap(rate) => "a cap must be finite and at least 0, and not {rate}"
+    }
+  }
+}
