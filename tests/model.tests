@@ -3,7 +3,7 @@
 
 import flowstep { Boundary, Crossings, End, Law, Limiter, Stepper }
 import math { pi }
-import ./setups { Edge, Setup, Shape }
+import ./setups { Edge, Percent, Row, Setup, Shape }
 
 // `crossed` has the units that have gone right across each face since the start.
 type Model { setup: Setup, law: Law, amounts: List<F64>, crossed: List<F64> }
@@ -133,12 +133,10 @@ fn Model.wanted_flows(self, boundary: Boundary, duration: F64) -> List<F64> {
   })
 }
 
-fn Model.step(edit self, boundary: Boundary, duration: F64) {
-  var flows = @wanted_flows(boundary, duration)
-
-  // A cell that falls short cuts all that it gives by one factor, which can leave a neighbor short.
-  for _ in @amounts {
-    for cell, amount in @amounts {
+// A cell that falls short cuts all that it gives by one factor, which can leave a neighbor short.
+fn cut_shortfalls(amounts: [F64], edit flows: [F64]) {
+  for _ in amounts {
+    for cell, amount in amounts {
       available = amount + max(flows[cell], 0.0) + max(-flows[cell + 1], 0.0)
       asked = max(-flows[cell], 0.0) + max(flows[cell + 1], 0.0)
       if asked <= available { continue }
@@ -146,7 +144,15 @@ fn Model.step(edit self, boundary: Boundary, duration: F64) {
       if flows[cell + 1] > 0.0 { flows[cell + 1] *= available / asked }
     }
   }
+}
 
+fn Model.step(edit self, boundary: Boundary, duration: F64) {
+  var flows = @wanted_flows(boundary, duration)
+  cut_shortfalls(@amounts, edit flows)
+  @move(flows)
+}
+
+fn Model.move(edit self, flows: [F64]) {
   for cell in 0..@amounts.size {
     @amounts[cell] = max(@amounts[cell] + flows[cell] - flows[cell + 1], 0.0)
   }
@@ -238,4 +244,94 @@ test "a row that settles where its flux is 0 keeps the model's limiter" {
   }
 
   expect_agreement_with_ends(setup, List.filled(3, (Edge.closed, Edge.open)))
+}
+
+// The greatest flux one way, from `low` to `high`, and at least 0. `way` is 1 for rightward.
+fn Model.greatest(self, way: F64, low: F64, high: F64) -> F64 {
+  var greatest = 0.0
+  for density in turning_points(@setup) + [low, high] {
+    if low <= density <= high { greatest = max(greatest, way * @law.flux(density)) }
+  }
+
+  greatest
+}
+
+fn Model.offer(self, cell: Int, way: F64) -> F64 { @greatest(way, 0.0, @density(:ring, cell)) }
+
+fn Model.room(self, cell: Int, way: F64) -> F64 {
+  match @setup.shape {
+    :drift => if way * @setup.speed() > 0.0 { F64.infinity() } else { 0.0 }
+    :traffic | :sediment => @greatest(way, @density(:ring, cell), @setup.density(100))
+    :ripples => @greatest(way, 0.0, @setup.density(100))  // The same crests recur forever.
+  }
+}
+
+fn join_flux(left: Model, right: Model, cap: F64?) -> F64 {
+  last = left.amounts.size - 1
+  net = min(left.offer(last, 1.0), right.room(0, 1.0))
+    - min(right.offer(0, -1.0), left.room(last, -1.0))
+  if cap is some(most) and net.abs() > most { most.copysign(net) } else { net }
+}
+
+// Steps a row that has a model for each stretch.
+fn step_row(row: Row, edit models: [Model], duration: F64) {
+  fluxes = List.filled_by(row.join_count(), join => {
+    join_flux(models[join], models[(join + 1) % models.size], row.cap(join))
+  })
+
+  var flows = List<F64>()
+  for at, model in models {
+    left = if at == 0 and row.boundary() is :ends(end, _) {
+      end
+    } else {
+      :feed(fluxes[(at - 1).floor_mod(models.size)])
+    }
+
+    right = if at == fluxes.size and row.boundary() is :ends(_, end) {
+      end
+    } else {
+      :feed(-fluxes[at])
+    }
+
+    flows.extend(model.wanted_flows(:ends(left, right), duration)[min(at, 1)..])
+  }
+
+  cut_shortfalls(models.flat_map(model => model.amounts), edit flows)
+  var first = 0
+  for edit model in models {
+    model.move(flows[first..=first + model.amounts.size])
+    first += model.amounts.size
+  }
+}
+
+fn expect_row_agreement(edit stepper: Stepper, edit models: [Model], row: Row) {
+  noise = 1e-5 + 1e-7 * F64(row.first.one_percent())
+  target = stepper.time + 3.7 * row.tick()
+  while stepper.step_toward(target) is some(step) {
+    duration = step.to - step.from
+    step_row(row, edit models, duration)
+    expect step.to == target or row.setups().any(setup => {
+      setup.speed().abs() * duration / setup.cell_width() >= F64(setup.courant) / 10.0 - 1e-6
+    })
+
+    for cell, amount in models.flat_map(model => model.amounts) {
+      expect (F64(stepper.amounts()[cell]) - amount).abs() <= 1.0 + noise
+    }
+
+    expect stepper.counts().size == row.join_count()
+    for join, count in stepper.counts() {
+      crossed = models[join].crossed[models[join].amounts.size]
+      expect (F64(count.rightward - count.leftward) - crossed).abs() <= 0.5 + noise
+    }
+  }
+}
+
+test "a row of stretches agrees with the model as its caps change" (row: Row, caps: [Percent?; 4]) {
+  var stepper = row.start()
+  var models = row.setups().map(setup => Model(setup, setup.amounts()))
+  expect_row_agreement(edit stepper, edit models, row)
+
+  changed = Row { ..row, caps }
+  for join in 0..row.join_count() { stepper.set_cap(join, changed.cap(join)) }
+  expect_row_agreement(edit stepper, edit models, changed)
 }

@@ -1,6 +1,6 @@
 // The rows, laws, ends and options that generated tests draw.
 
-import flowstep { Boundary, End, Law, Limiter, Options, Stepper }
+import flowstep { Boundary, Cap, End, Law, Limiter, Options, Stepper, Stretch }
 
 pub type Percent = Int where 0 <= it <= 100
 pub type Shape = drift | traffic | sediment | ripples
@@ -62,9 +62,71 @@ pub fn Setup.end(self, edge: Edge) -> End {
   }
 }
 
-pub fn Setup.start(self, boundary: Boundary) -> Stepper {
+pub fn Setup.amounts(self) -> List<Int> {
   var amounts: List<Int> = [@first * @one_percent()]
   for percent in @rest.first_items(20) { amounts.push(percent * @one_percent()) }
-  options = Options { cell_width: @cell_width(), courant: F64(@courant) / 10.0, limiter: @limiter }
-  Stepper(amounts, @law(), boundary, options)
+  amounts
+}
+
+pub fn Setup.options(self) -> Options {
+  Options { cell_width: @cell_width(), courant: F64(@courant) / 10.0, limiter: @limiter }
+}
+
+pub fn Setup.start(self, boundary: Boundary) -> Stepper {
+  Stepper(@amounts(), @law(), boundary, @options())
+}
+
+pub fn Setup.stretch(self) -> Stretch {
+  Stretch { amounts: @amounts(), law: @law(), cell_width: @cell_width() }
+}
+
+// A row of two to four stretches. A cap of 100 percent is about what a road can carry.
+pub data Row {
+  first: Setup,
+  second: Setup,
+  rest: List<Setup>,
+  longest: Int where 1 <= it <= 6,
+  is_one_way: Bool,
+  ends: (Edge, Edge)?,
+  caps: [Percent?; 4],
+}
+
+// The first stretch gives the scale and the options.
+pub fn Row.setups(self) -> List<Setup> {
+  ([@first, @second] + @rest.first_items(2)).map(setup => Setup {
+    ..@first,
+    first: setup.first,
+    rest: setup.rest.first_items(@longest - 1),
+    shape: setup.shape,
+    runs_left: if @is_one_way { @first.runs_left } else { setup.runs_left },
+    width: setup.width,
+  })
+}
+
+pub fn Row.stretches(self) -> List<Stretch> { @setups().map(setup => setup.stretch()) }
+
+pub fn Row.boundary(self) -> Boundary {
+  (left, right) = @ends else return :ring
+  setups = @setups()
+  :ends(setups[0].end(left), setups[setups.size - 1].end(right))
+}
+
+pub fn Row.join_count(self) -> Int {
+  @setups().size - if @ends is none { 0 } else { 1 }
+}
+
+pub fn Row.cap(self, join: Int) -> F64? { @setups()[join].density(try @caps[join]) / 4.0 }
+
+// About the time that a wave takes to cross the narrowest cell.
+pub fn Row.tick(self) -> F64 {
+  @setups().map(setup => setup.cell_width()).min() else panic("there's a stretch")
+}
+
+pub fn Row.start(self) -> Stepper {
+  var caps = List<Cap>()
+  for join in 0..@join_count() {
+    if @cap(join) is some(rate) { caps.push(Cap { join, rate }) }
+  }
+
+  Stepper.of_row(@stretches(), @boundary(), @first.options(), caps)
 }
