@@ -1,7 +1,7 @@
 // A law of a caller's own that stops at a greatest density, as textbook formulas and tables do.
 
-import flowstep { Boundary, Law, Ledger, Options, Stepper }
-import ./setups { Edge, Setup }
+import flowstep { Boundary, Law, Ledger, Options, Stepper, Stretch }
+import ./setups { Edge, Row, Setup }
 
 const tank = Boundary.ends(:closed, :closed)
 
@@ -101,19 +101,22 @@ fn Partial.law(self, is_strict: Bool) -> Law {
 // The percent by which a law stops short of a full cell.
 type Shortfall = Int where 0 <= it < 100
 
+fn Partial.new(setup: Setup, hundredths: u8, shortfall: Int) -> Partial {
+  Partial {
+    speed: setup.speed(),
+    full: setup.density(100),
+    exponent: 1.0 + F64(hundredths) / 100.0,
+    last: setup.density(100 - shortfall),
+  }
+}
+
 test "a law is asked only within its range, and anything denser counts as its greatest" (
   setup: Setup,
   ends: (Edge, Edge)?,
   hundredths: u8,
   shortfall: Shortfall,
 ) {
-  partial = Partial {
-    speed: setup.speed(),
-    full: setup.density(100),
-    exponent: 1.0 + F64(hundredths) / 100.0,
-    last: setup.density(100 - each(0, shortfall)),
-  }
-
+  partial = Partial(setup, hundredths, each(0, shortfall))
   boundary = if ends is some((left, right)) {
     Boundary.ends(setup.end(left), setup.end(right))
   } else {
@@ -136,6 +139,22 @@ test "a law is asked only within its range, and anything denser counts as its gr
       times,
       start.options,
     )
+}
+
+test "a join asks a law only within its range too" (
+  row: Row,
+  hundredths: u8,
+  shortfall: Shortfall,
+) {
+  runs = [true, false].map(is_strict => {
+    stretches = row.setups().map(setup => {
+      Stretch { ..setup.stretch(), law: Partial(setup, hundredths, shortfall).law(is_strict) }
+    })
+
+    flowstep.solve_row(stretches, row.boundary(), [7.3 * row.tick()], row.first.options())
+  })
+
+  expect runs[0] == runs[1]
 }
 
 test "a density that overflows a float isn't passed to the law" {

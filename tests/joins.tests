@@ -1,0 +1,174 @@
+// Generated rows of stretches, which are checked for the harms that must never happen.
+
+import flowstep { Boundary, Cap, Law, RowSnapshot, Stepper, Stretch }
+import ./setups { Edge, Row, Setup }
+
+fn amounts_in(row: Row, stretch: Int, amounts: [Int]) -> List<Int> {
+  sizes = row.setups().map(setup => setup.amounts().size)
+  amounts[sizes[..stretch].sum()..sizes[..=stretch].sum()]
+}
+
+// The units that have gone right, less those that have gone left, where each stretch begins and
+// where the last one ends.
+fn net_crossings(snapshot: RowSnapshot, is_ring: Bool) -> List<Int> {
+  joins = snapshot.counts.map(count => count.rightward - count.leftward)
+  if is_ring { return [joins[joins.size - 1]] + joins }
+  ledger = snapshot.ledger
+  [ledger.left.inflow - ledger.left.outflow] + joins + [ledger.right.outflow - ledger.right.inflow]
+}
+
+test "each stretch's books balance, no count falls and no cap is passed" (row: Row) {
+  var stepper = row.start()
+  loop {
+    before = stepper.row_snapshot()
+    step = stepper.step_toward(7.3 * row.tick()) else break
+    after = stepper.row_snapshot()
+    expect after.amounts.all(amount => amount >= 0)
+    crossed = net_crossings(after, row.ends is none)
+    for at, setup in row.setups() {
+      expect amounts_in(row, at, after.amounts).sum()
+        == setup.amounts().sum() + crossed[at] - crossed[at + 1]
+    }
+
+    for join, count in after.counts {
+      rightward = count.rightward - before.counts[join].rightward
+      leftward = count.leftward - before.counts[join].leftward
+      expect min(rightward, leftward) == 0
+      cap = row.cap(join) else continue
+      expect F64(rightward + leftward) < cap * (step.to - step.from) + 1.0
+      expect F64(count.rightward - count.leftward).abs() <= cap * step.to + 0.6
+    }
+  }
+
+  expect stepper.time == 7.3 * row.tick()
+}
+
+// Checks a few steps against each stretch's waves, at every density that it's sure to span before
+// the step or after it. Fractions can put a cell a unit from its amount.
+fn expect_stable_steps(row: Row) {
+  var stepper = row.start()
+  for _ in 0..5 {
+    before = stepper.snapshot().amounts
+    step = stepper.step_toward(10.0) else return
+    for at, setup in row.setups() {
+      held = (amounts_in(row, at, before) + amounts_in(row, at, stepper.amounts())).sorted()
+      (low, high) = (F64(held[0] + 1), F64(held[held.size - 1] - 1))
+      if low > high { continue }
+      law = setup.law()
+      for part in 0..=300 {
+        speed = law.wave_speed((low + (high - low) * F64(part) / 300.0) / setup.cell_width()).abs()
+        expect speed * (step.to - step.from) / setup.cell_width()
+          <= F64(setup.courant) / 10.0 + 1e-9
+        expect speed <= step.fastest_wave + 1e-9
+      }
+    }
+  }
+}
+
+test "no wave in any stretch outruns a step" (row: Row) { expect_stable_steps(row) }
+
+// A drawn row nearly always has a fast wave of its own, which hides any that a join starts.
+test "a join sets the step when the stretches themselves are level and slow" {
+  (shape, level) = each((setups.Shape.traffic, 50), (:sediment, 18), (:ripples, 31))
+  road = Setup {
+    first: 50,
+    rest: [50, 50],
+    scale: 4,
+    shape: :traffic,
+    runs_left: each(false, true),
+    width: each(3, 25),
+    courant: 9,
+    limiter: none,
+  }
+
+  expect_stable_steps(Row {
+    first: road,
+    second: Setup { ..road, first: level, rest: [level, level], shape, width: each(3, 25) },
+    rest: [],
+    longest: each(1, 3),
+    is_one_way: true,
+    ends: if each(false, true) { (Edge.open, Edge.open) } else { none },
+    caps: [each(none, 0, 5), none, none, none],
+  })
+}
+
+test "a join never overfills a road or a bed" (row: Row) {
+  closed = Row { ..row, ends: row.ends.map(_ => (Edge.closed, Edge.closed)) }
+  var stepper = closed.start()
+  while stepper.step_toward(20.0 * row.tick()) is not none {
+    for at, setup in row.setups() {
+      if setup.shape is :drift | :ripples { continue }
+      jam = 100 * setup.one_percent() + setup.slack()
+      expect amounts_in(row, at, stepper.amounts()).all(amount => amount <= jam)
+    }
+  }
+}
+
+fn start_mirror_image(row: Row) -> Stepper {
+  stretches = row.setups().reversed().map(setup => Stretch {
+    ..setup.stretch(),
+    amounts: setup.amounts().reversed(),
+    law: setup.law_with_speed(-setup.speed()),
+  })
+
+  swapped = if row.boundary() is :ends(left, right) { Boundary.ends(right, left) } else { :ring }
+  var mirror = Stepper.of_row(stretches, swapped, row.first.options())
+  for join in 0..row.join_count() { mirror.set_cap(mirror_join(row, join), row.cap(join)) }
+  mirror
+}
+
+// The join that closes a ring is the last in both.
+fn mirror_join(row: Row, join: Int) -> Int { (-2 - join).floor_mod(row.setups().size) }
+
+// Rounding can tip a count by a unit.
+fn is_near(one: Int, other: Int) -> Bool { (one - other).abs() <= 1 }
+
+test "a row of stretches and its mirror image agree" (row: Row) {
+  var run = row.start(), mirror = start_mirror_image(row)
+  for time in [0.4, 2.0, 7.3] {
+    run.advance_to(time * row.tick())
+    mirror.advance_to(time * row.tick())
+    for cell, amount in mirror.amounts().reversed() { expect is_near(amount, run.amounts()[cell]) }
+    for join, count in run.counts() {
+      image = mirror.counts()[mirror_join(row, join)]
+      expect is_near(count.rightward, image.leftward) and is_near(count.leftward, image.rightward)
+    }
+
+    for (end, image) in [
+      (run.ledger().left, mirror.ledger().right),
+      (run.ledger().right, mirror.ledger().left),
+    ] {
+      expect is_near(end.inflow, image.inflow) and is_near(end.outflow, image.outflow)
+    }
+  }
+}
+
+test "it doesn't matter which stretch of a ring comes first" (row: Row) {
+  stretches = row.stretches()
+  times = [5.0 * row.tick()]
+  ring = flowstep.solve_row(stretches, :ring, times, row.first.options()).snapshots[0]
+  turned = flowstep.solve_row(turn(stretches, 1), :ring, times, row.first.options()).snapshots[0]
+  expect turned.amounts == turn(ring.amounts, stretches[0].amounts.size)
+  expect turned.counts == turn(ring.counts, 1)
+}
+
+fn turn<T: Owned + Copy>(items: [T], places: Int) -> List<T> {
+  List.filled_by(items.size, at => items[(at + places) % items.size])
+}
+
+test "a row of one stretch runs just as its cells do alone" (
+  setup: Setup,
+  left: Edge,
+  right: Edge,
+) {
+  boundary = each(Boundary.ring, :ends(setup.end(left), setup.end(right)))
+  var alone = setup.start(boundary)
+  var row = Stepper.of_row([setup.stretch()], boundary, flowstep.Options {
+    ..setup.options(),
+    cell_width: 7.0,
+  })
+
+  for _ in 0..8 {
+    expect row.step_toward(10.0) == alone.step_toward(10.0) and row.snapshot() == alone.snapshot()
+  }
+}
