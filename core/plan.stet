@@ -61,11 +61,35 @@ pub fn next_step(
   from: F64,
   target: F64,
 ) -> (Step, List<Flow>) fails Problem {
-  current = current_waves(row, regimes, boundary, join_rates(row, regimes, joins))
-  step = stability.longest_step(current, regimes, from, target)
-  var flows = wanted_flows(current, row.is_ring, step.to - step.from)
-  row.prevent_overdrafts(edit flows)
-  (step, flows)
+  rates = join_rates(row, regimes, joins)
+  current = current_waves(row, regimes, boundary, rates)
+  var until = target
+  loop {
+    step = stability.longest_step(current, regimes, from, until)
+    var flows = wanted_flows(current, row.is_ring, step.to - from)
+    row.prevent_overdrafts(edit flows)
+    passed = passed_rates(row, rates, flows, step.to - from)
+    if passed == rates { return (step, flows) }
+
+    // A join passes less than its rate if the giving cell runs dry, as it can beside a pump. That
+    // starts other waves than were forecast, so the step has to suit those too.
+    starved = current_waves(row, regimes, boundary, passed)
+    checked = stability.longest_step(starved, regimes, from, step.to)
+    if checked.to == step.to {
+      return (if checked.fastest_wave > step.fastest_wave { checked } else { step }, flows)
+    }
+
+    until = checked.to
+  }
+}
+
+// The rate at which `flows` cross each join. That's exactly its own rate, unless its flow was cut.
+fn passed_rates(row: Cells, rates: [F64], flows: [Flow], duration: F64) -> List<F64> {
+  List.filled_by(rates.size, join => {
+    flow = flows[row.edges[join + 1]]
+    if cells.to_flow(rates[join] * duration) == flow { return rates[join] }
+    F64(flow) / F64(cells.grains_per_unit) / duration
+  })
 }
 
 fn join_rates(row: Cells, regimes: [Regime], joins: [Join]) -> List<F64> fails Problem {

@@ -92,6 +92,32 @@ test "a join sets the step when the stretches themselves are level and slow" {
   })
 }
 
+test "a step allows for the wave that a join starts when a pump leaves it short" {
+  // The wide cell of drift offers just what the road can carry, but the pump takes much of that.
+  road = Setup {
+    first: 50,
+    rest: List.filled(each(0, 2), 50),
+    scale: 4,
+    shape: :traffic,
+    runs_left: each(false, true),
+    width: each(10, 20, 30),
+    courant: each(5, 9),
+    limiter: none,
+  }
+
+  (supply, pump) =
+    (Setup { ..road, first: 750 / road.width, rest: [], shape: :drift, width: 30 }, Edge.feed(-128))
+  expect_stable_steps(Row {
+    first: if road.runs_left { road } else { supply },
+    second: if road.runs_left { supply } else { road },
+    rest: [],
+    longest: 3,
+    is_one_way: true,
+    ends: if road.runs_left { (Edge.open, pump) } else { (pump, Edge.open) },
+    caps: [none; 4],
+  })
+}
+
 test "a join never overfills a road or a bed" (row: Row) {
   closed = Row { ..row, ends: row.ends.map(_ => (Edge.closed, Edge.closed)) }
   var stepper = closed.start()

@@ -122,6 +122,13 @@ test "a pump of any strength shares its cell with a join" {
   expect west.amounts() == [fifth, 0] and west.counts() == [JoinCount { leftward: fifth }]
 }
 
+test "a road whose supply is pumped away empties as it would behind a closed end" {
+  row = [pipe([2500], 1.0, cell_width: 100.0), road(20, 50, 100.0)]
+  end = at_time(20.0, row, :ends(:feed(-1e15), :open))
+  closed = at_time(20.0, row[1..], :ends(:closed, :open))
+  expect end.amounts[1..] == closed.amounts and end.steps == closed.steps
+}
+
 test "a step that would overflow a join's count fails, and changes nothing" {
   var ring = Stepper.of_row(List.filled(2, pipe([1 << 61], 1.0)), :ring, Options { courant: 1.0 })
   ring.advance_to(3.0)
