@@ -116,9 +116,8 @@ pub type Stepper {
   pub readonly time: F64 = 0.0,
   pub readonly steps: Int = 0,
 }
-  claim @row.is_ring == (@boundary is :ring) and @options.is_valid()
-  claim @regimes.size == @row.edges.size - 1 and @joins.size == @row.counts.size
-  claim every regime in @regimes { regime.options.is_valid() }
+  claim plan.fit(@row, @regimes, @joins.size, @boundary) and @time >= 0.0
+  claim @options.is_valid() and every regime in @regimes { regime.options.is_valid() }
   claim every method {
     @starting_total() == (old self).starting_total()
       and @amounts().size == (old self).amounts().size

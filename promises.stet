@@ -59,6 +59,8 @@ pub spec fn Stepper.is_start_of(
   @amounts() == amounts
     and @starting_total() == amounts.sum()
     and @ledger() == Ledger {}
+    and @regimes.size == 1
+    and identical(@regimes[0], Regime { law, options })
     and @row.has_no_fractions()
     and @time == 0.0
     and @steps == 0

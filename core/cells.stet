@@ -102,7 +102,9 @@ pub spec fn divide(edges: [Size], size: Int) -> Bool {
   edges.size >= 2
     and edges[0] == 0
     and edges[edges.size - 1] == size
-    and every at in 0..edges.size - 1 { edges[at] < edges[at + 1] <= size }
+    and every later in 0..edges.size {
+      every at in 0..later { edges[at] < edges[later] }
+    }
 }
 
 // The cells of one stretch.
@@ -158,6 +160,10 @@ pub fn Cells.new(amounts: [Int], edges: [Size], is_ring: Bool) -> Cells? {
   carries = List<Carry>.filled(amounts.size + 1, 0)
   counts = List.filled(join_count(edges.size - 1, is_ring), JoinCount {})
   Cells { amounts, edges, is_ring, starting_total: total, ledger: Ledger {}, counts, carries }
+}
+
+pub spec fn Cells.takes(self, is_ring: Bool, joins: Int) -> Bool {
+  @is_ring == is_ring and @counts.size == joins
 }
 
 pub spec fn Cells.has(self, span: Span) -> Bool { span.first + span.size <= @amounts.size }

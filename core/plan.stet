@@ -1,15 +1,20 @@
-// Plans a step for the whole row. To each stretch, a join is an end that's fed at the join's rate,
-// so the waves that it starts are allowed for just as a fed or closed end's are.
+// Plans a step for the whole row: how long it is, and what crosses each face in it.
 
-import ./boundary { Boundary, End }
+import ./boundary { Boundary }
 import ./cells { Cells, Flow }
 import ./join { Join }
 import ./law { checked_flux }
 import ./problem { Problem }
+import ./seams { boundary_of }
 import ./stability { Step }
 import ./stretch { Regime }
 import ./survey { State }
 import ./waves { Waves }
+
+// Whether there's a regime for each of the row's stretches, and `join_count` is right too.
+pub spec fn fit(row: Cells, regimes: [Regime], join_count: Int, boundary: Boundary) -> Bool {
+  regimes.size == row.edges.size - 1 and row.takes(boundary is :ring, join_count)
+}
 
 // Whether a step is stable in every stretch, by that stretch's own law and width.
 pub spec fn is_stable(
@@ -19,18 +24,27 @@ pub spec fn is_stable(
   joins: [Join],
   boundary: Boundary,
 ) -> Bool {
+  require fit(row, regimes, joins.size, boundary)
+
   // `returns _` makes this false, and not undefined, if a caller's law panics.
   join_rates(row, regimes, joins) returns _
     and join_rates(row, regimes, joins) returns rates
+    and is_stable_at(rates, step, row, regimes, boundary)
+}
+
+spec fn is_stable_at(
+  rates: [F64],
+  step: Step,
+  row: Cells,
+  regimes: [Regime],
+  boundary: Boundary,
+) -> Bool {
+  opaque
+
+  fit(row, regimes, rates.size, boundary)
     and stability.allows_for_fastest(step, regimes)
     and every at, regime in regimes {
-      stability.is_stable(
-        step,
-        row,
-        row.span(at),
-        regime,
-        boundary_of(at, regimes.size, boundary, rates),
-      )
+      stability.is_stable(step, row, row.span(at), regime, boundary_of(at, row, boundary, rates))
     }
 }
 
@@ -43,12 +57,15 @@ pub spec fn calls_for(
   boundary: Boundary,
   duration: F64,
 ) -> Bool {
+  require fit(row, regimes, joins.size, boundary)
+
   join_rates(row, regimes, joins) returns _
     and join_rates(row, regimes, joins) returns rates
     and current_waves(row, regimes, boundary, rates) returns _
     and current_waves(row, regimes, boundary, rates) returns current
-    and wanted_flows(current, row.is_ring, duration) returns flows
-    and flows == wanted
+    and flows_of(current, duration) returns _
+    and flows_of(current, duration) returns parts
+    and seams.is_spliced(wanted, row, parts)
     and waves.obey_ends(wanted, boundary, duration)
 }
 
@@ -61,30 +78,87 @@ pub fn next_step(
   from: F64,
   target: F64,
 ) -> (Step, List<Flow>) fails Problem {
+  proved require fit(row, regimes, joins.size, boundary), from >= 0.0
+  proved require every regime in regimes { regime.options.is_valid() }
+  claim if succeeds { result.0.from == from and from < result.0.to <= target }
+  claim if succeeds { is_stable(result.0, row, regimes, joins, boundary) }
+  claim if succeeds {
+    any wanted: List<Flow> {
+      calls_for(wanted, row, regimes, joins, boundary, result.0.to - from)
+        and row.grants(result.1, wanted)
+    }
+  }
+
+  claim if succeeds and row.is_ring { result.1[0] == result.1[row.amounts.size] }
+
   rates = join_rates(row, regimes, joins)
   current = current_waves(row, regimes, boundary, rates)
   var until = target
   loop {
-    step = stability.longest_step(current, regimes, from, until)
-    var flows = wanted_flows(current, row.is_ring, step.to - from)
+    invariant identical(until, target) or until <= target
+
+    var step = stability.longest_step(current, regimes, from, until)
+    duration = step.to - from
+    parts = flows_of(current, duration)
+    spec unspliced = parts
+    prove seams.obey_edges(parts, row, boundary, rates, duration)
+    var flows = seams.splice(row, parts)
+    prove calls_for(flows, row, regimes, joins, boundary, duration) by {
+      seams.splice_obeys(flows, unspliced, row, boundary, rates, duration)
+    }
+
     row.prevent_overdrafts(edit flows)
-    passed = passed_rates(row, rates, flows, step.to - from)
-    if passed == rates { return (step, flows) }
 
     // A join passes less than its rate if the giving cell runs dry, as it can beside a pump. That
     // starts other waves than were forecast, so the step has to suit those too.
-    starved = current_waves(row, regimes, boundary, passed)
-    checked = stability.longest_step(starved, regimes, from, step.to)
-    if checked.to == step.to {
-      return (if checked.fastest_wave > step.fastest_wave { checked } else { step }, flows)
+    passed = passed_rates(row, rates, flows, duration)
+    if passed != rates {
+      starved = current_waves(row, regimes, boundary, passed)
+      checked = stability.longest_step(starved, regimes, from, step.to)
+      until = checked.to
+      if until < step.to { continue }
+      if checked.fastest_wave > step.fastest_wave {
+        proof stability.suits_if_faster(step, checked, current, regimes)
+        step = checked
+      }
     }
 
-    until = checked.to
+    proof is_stable_if_suited(step, row, regimes, boundary, rates, current)
+    return (step, flows)
+  }
+}
+
+proof fn is_stable_if_suited(
+  step: Step,
+  row: Cells,
+  regimes: [Regime],
+  boundary: Boundary,
+  rates: [F64],
+  current: [Waves],
+) {
+  require fit(row, regimes, rates.size, boundary)
+  require are_waves_of(current, row, regimes, boundary, rates),
+    stability.suits_all(step, current, regimes)
+  claim is_stable_at(rates, step, row, regimes, boundary)
+
+  prove every at, regime in regimes {
+    stability.is_stable(step, row, row.span(at), regime, boundary_of(at, row, boundary, rates))
+  } by {
+    stability.is_stable_if_suited(
+      step,
+      row,
+      row.span(at),
+      regime,
+      boundary_of(at, row, boundary, rates),
+      current[at],
+    )
   }
 }
 
 // The rate at which `flows` cross each join. That's exactly its own rate, unless its flow was cut.
 fn passed_rates(row: Cells, rates: [F64], flows: [Flow], duration: F64) -> List<F64> {
+  claim result.size == rates.size
+
   List.filled_by(rates.size, join => {
     flow = flows[row.edges[join + 1]]
     if cells.to_flow(rates[join] * duration) == flow { return rates[join] }
@@ -93,9 +167,11 @@ fn passed_rates(row: Cells, rates: [F64], flows: [Flow], duration: F64) -> List<
 }
 
 fn join_rates(row: Cells, regimes: [Regime], joins: [Join]) -> List<F64> fails Problem {
+  claim if succeeds { result.size == joins.size }
+
   var rates = List<F64>()
   for at, join in joins {
-    next = if at + 1 < regimes.size { at + 1 } else { 0 }
+    next = seams.stretch_after(at, row)
     left = state_of(row, row.edges[at + 1] - 1, regimes[at])
     right = state_of(row, row.edges[next], regimes[next])
     rates.push(join.rate(left, right))
@@ -109,50 +185,48 @@ fn state_of(row: Cells, cell: Int, regime: Regime) -> State fails Problem {
   State { density, flux: checked_flux(regime.law, density) }
 }
 
-// What one of `count` stretches has at its edges, given the row's boundary and its joins' rates.
-fn boundary_of(stretch: Int, count: Int, boundary: Boundary, rates: [F64]) -> Boundary {
-  if count == 1 { return boundary }
-  (first, last) = match boundary {
-    :ring => (End.feed(rates[count - 1]), End.feed(-rates[count - 1]))
-    :ends(left, right) => (left, right)
-  }
+// Whether these are the waves of each stretch, with its own cells and edges.
+spec fn are_waves_of(
+  current: [Waves],
+  row: Cells,
+  regimes: [Regime],
+  boundary: Boundary,
+  rates: [F64],
+) -> Bool {
+  require fit(row, regimes, rates.size, boundary)
 
-  :ends(
-    if stretch == 0 { first } else { :feed(rates[stretch - 1]) },
-    if stretch == count - 1 { last } else { :feed(-rates[stretch]) },
-  )
+  current.size <= regimes.size and every at in 0..current.size {
+    edges = boundary_of(at, row, boundary, rates)
+    current[at].have_shape(row.span(at).size, edges)
+      and current[at].are_of(row, row.span(at), regimes[at].law, edges, regimes[at].options)
+  }
 }
 
 fn current_waves(row: Cells, regimes: [Regime], boundary: Boundary, rates: [F64]) -> List<Waves>
     fails Problem {
+  proved require fit(row, regimes, rates.size, boundary)
+  claim if succeeds {
+    result.size == regimes.size and are_waves_of(result, row, regimes, boundary, rates)
+  }
+
   var current = List<Waves>()
   for at, regime in regimes {
-    edges = boundary_of(at, regimes.size, boundary, rates)
+    invariant current.size == at and are_waves_of(current, row, regimes, boundary, rates)
+
+    edges = boundary_of(at, row, boundary, rates)
     current.push(Waves(row, row.span(at), regime.law, edges, regime.options))
   }
 
   current
 }
 
-// The stretches' flows, end to end.
-fn wanted_flows(current: [Waves], is_ring: Bool, duration: F64) -> List<Flow> fails Problem {
-  var flows = current[0].flows(duration)
-  for at in 1..current.size {
-    next = current[at].flows(duration)
-    flows[flows.size - 1] = agreed(flows[flows.size - 1], next[0])
-    flows.extend(next[1..])
+fn flows_of(current: [Waves], duration: F64) -> List<List<Flow>> fails Problem {
+  claim if succeeds {
+    result.size == current.size
+      and every at in 0..current.size { current[at].make(result[at], duration) }
   }
 
-  if is_ring {
-    flows[0] = agreed(flows[flows.size - 1], flows[0])
-    flows[flows.size - 1] = flows[0]
-  }
-
-  flows
-}
-
-// A join's flow, given what the stretches on its left and right make of it. They differ only if the
-// giving one has scaled it down to share with a pump, so that's the one that counts.
-fn agreed(left: Flow, right: Flow) -> Flow {
-  if left > 0 { left } else { right }
+  var parts = List<List<Flow>>()
+  for stretch in current { parts.push(stretch.flows(duration)) }
+  parts
 }

@@ -43,10 +43,51 @@ pub spec fn is_stable(
 // Whether a step of this length allows for `speed`, and no wave that's present or that an end leads
 // to is faster.
 spec fn allows_for(duration: F64, speed: F64, current: Waves, regime: Regime) -> Bool {
+  opaque
+
   (low, high) = current.range_after(duration)
   duration * speed <= regime.options.courant * regime.options.cell_width
     and current.fastest <= speed
     and is_limit_beyond(speed, current, regime.law, 1.0 / regime.options.cell_width, low, high)
+}
+
+// Whether a step allows for a stretch's waves, none of which is faster than `fastest`.
+pub spec fn suits(duration: F64, fastest: F64, current: Waves, regime: Regime) -> Bool {
+  any speed: F64 {
+    speed <= fastest and allows_for(duration, speed, current, regime)
+  }
+}
+
+pub spec fn suits_all(step: Step, current: [Waves], regimes: [Regime]) -> Bool {
+  current.size == regimes.size
+    and allows_for_fastest(step, regimes)
+    and every at, regime in regimes {
+      suits(step.to - step.from, step.fastest_wave, current[at], regime)
+    }
+}
+
+// A step may report a faster wave than these, if it allows for that one too.
+pub proof fn suits_if_faster(step: Step, faster: Step, current: [Waves], regimes: [Regime]) {
+  require suits_all(step, current, regimes), allows_for_fastest(faster, regimes)
+  require identical(faster.from, step.from),
+    faster.to == step.to > 0.0,
+    faster.fastest_wave > step.fastest_wave
+  claim suits_all(faster, current, regimes)
+
+  prove identical(faster.to, step.to)
+}
+
+pub proof fn is_stable_if_suited(
+  step: Step,
+  row: Cells,
+  span: Span,
+  regime: Regime,
+  boundary: Boundary,
+  current: Waves,
+) {
+  require row.has(span), current.are_of(row, span, regime.law, boundary, regime.options)
+  require suits(step.to - step.from, step.fastest_wave, current, regime)
+  claim is_stable(step, row, span, regime, boundary)
 }
 
 // Whether the wave that a step reports is one that it allows for, in some stretch.
@@ -103,44 +144,80 @@ pub fn longest_step(current: [Waves], regimes: [Regime], from: F64, target: F64)
     fails Problem {
   proved require current.size == regimes.size > 0
   proved require every regime in regimes { regime.options.is_valid() }
-  claim if succeeds { result.from == from and from < result.to <= target }
-  claim if succeeds {
-    every at, regime in regimes {
-      any speed: F64 {
-        speed <= result.fastest_wave and allows_for(result.to - from, speed, current[at], regime)
-      }
-    }
-  }
-
-  claim if succeeds { allows_for_fastest(result, regimes) }
+  claim if succeeds { identical(result.from, from) and from < result.to <= target }
+  claim if succeeds { suits_all(result, current, regimes) }
 
   var to = target
   for at, regime in regimes {
+    invariant if at == 0 { identical(to, target) } else { from < to <= target }
+
     speed = max(current[at].fastest, speed_for_precision(current[at], regime.options.cell_width))
     to = clock.step_end(from, to, speed, regime.reach()) else fail :step_too_short(from)
   }
 
   loop {
-    var allowed = to, fastest_wave = 0.0, suits_all = true
-    for at, regime in regimes {
-      started = fastest_started(current[at], regime.law, regime.unit(), to - from)
-      speed = max(current[at].fastest, started)
-      if (to - from) * speed <= regime.reach() {
-        prove started < F64.infinity() and started <= speed
-        fastest_wave = max(fastest_wave, speed)
-      } else {
-        suits_all = false
-        allowed = min(allowed, shortened(from, to, speed, regime.reach()))
-      }
+    invariant from < to <= target
+
+    match try_step(current, regimes, from, to) {
+      :stable(step) => return step
+      :too_long(sooner) => to = sooner
+    }
+  }
+}
+
+// If a step is too long, this has the end to try next.
+type Trial = stable(Step) | too_long(F64)
+
+fn try_step(current: [Waves], regimes: [Regime], from: F64, to: F64) -> Trial fails Problem {
+  proved require current.size == regimes.size > 0, from < to
+  proved require every regime in regimes { regime.options.is_valid() }
+  claim if succeeds and result is :too_long(sooner) { from < sooner <= to }
+  claim if succeeds and result is :stable(step) {
+    identical(step.from, from) and identical(step.to, to) and suits_all(step, current, regimes)
+  }
+
+  var fastest_wave = 0.0
+  var sooner: F64? = none
+  for at, regime in regimes {
+    invariant if sooner is some(end) { from < end <= to }
+    invariant fastest_wave >= 0.0
+    invariant if sooner is none {
+      every done in 0..at { suits(to - from, fastest_wave, current[done], regimes[done]) }
     }
 
-    if suits_all { return Step { from, to, fastest_wave } }
-    to = allowed
+    invariant if at == 0 {
+      fastest_wave == 0.0
+    } else if sooner is none {
+      allows_for_fastest(Step { from, to, fastest_wave }, regimes)
+    }
+
+    speed = fastest_during(current[at], regime, to - from)
+    if (to - from) * speed <= regime.reach() {
+      if speed >= fastest_wave { fastest_wave = speed }
+    } else {
+      sooner = min(sooner else to, shortened(from, to, speed, regime.reach()))
+    }
   }
+
+  if sooner is some(end) { :too_long(end) } else { :stable(Step { from, to, fastest_wave }) }
+}
+
+fn fastest_during(current: Waves, regime: Regime, duration: F64) -> F64 fails Problem {
+  proved require regime.options.is_valid(), duration > 0.0
+  claim if succeeds and duration * result <= regime.reach() {
+    result >= 0.0 and allows_for(duration, result, current, regime)
+  }
+
+  started = fastest_started(current, regime.law, regime.unit(), duration)
+  speed = max(current.fastest, started)
+  prove if duration * speed <= regime.reach() { started < F64.infinity() and started <= speed }
+  speed
 }
 
 // A step that's far too long starts waves that a stable one never would, so it's at most halved.
 fn shortened(from: F64, to: F64, speed: F64, reach: F64) -> F64 fails Problem {
+  claim if succeeds { from < result <= to }
+
   half = clock.step_end(from, to, 2.0, to - from) else fail :step_too_short(from)
   max(clock.step_end(from, to, speed, reach) else half, half)
 }
@@ -161,7 +238,7 @@ fn speed_for_precision(current: Waves, cell_width: F64) -> F64 {
 fn fastest_started(current: Waves, law: Law, unit: F64, duration: F64) -> F64 fails Problem {
   claim if succeeds and result < F64.infinity() {
     (lowest, highest) = current.range_after(duration)
-    is_limit_beyond(result, current, law, unit, lowest, highest)
+    result >= 0.0 and is_limit_beyond(result, current, law, unit, lowest, highest)
   }
 
   // No shorter step would help if a reservoir is past the count already.
@@ -178,7 +255,9 @@ fn fastest_started(current: Waves, law: Law, unit: F64, duration: F64) -> F64 fa
 }
 
 fn fastest_beyond(current: Waves, law: Law, unit: F64, low: F64, high: F64) -> F64 fails Problem {
-  claim if succeeds { is_limit_beyond(result, current, law, unit, low, high) }
+  claim if succeeds {
+    result >= 0.0 and is_limit_beyond(result, current, law, unit, low, high)
+  }
 
   var fastest = 0.0
   if low < current.low {

@@ -128,6 +128,37 @@ spec fn Waves.has_ends(self, boundary: Boundary) -> Bool {
     and (if right.forced_inflow() is some(rate) { @forces(@faces.size - 3, -rate) })
 }
 
+pub spec fn Waves.have_shape(self, cell_count: Int, boundary: Boundary) -> Bool {
+  @faces.size == cell_count + 3 and @is_ring == (boundary is :ring) and @has_ends(boundary)
+}
+
+// Whether these are the waves of just these cells.
+pub spec fn Waves.are_of(
+  self,
+  row: Cells,
+  span: Span,
+  law: Law,
+  boundary: Boundary,
+  options: Options,
+) -> Bool {
+  opaque
+
+  require row.has(span)
+
+  Waves(row, span, law, boundary, options) returns _
+    and Waves(row, span, law, boundary, options) returns made
+    and identical(made, self)
+}
+
+// Whether `flows` have the size and the ends that these waves call for.
+pub spec fn Waves.make(self, flows: [Flow], duration: F64) -> Bool {
+  flows.size == @faces.size - 2 and every boundary: Boundary {
+    if flows.size > 1 and @have_shape(flows.size - 1, boundary) {
+      obey_ends(flows, boundary, duration)
+    }
+  }
+}
+
 // Whether `flows` take nothing across a closed end, and just its rate across a fed one.
 pub spec fn obey_ends(flows: [Flow], boundary: Boundary, duration: F64) -> Bool {
   :ends(left, right) = boundary else return true
@@ -179,11 +210,7 @@ pub fn Waves.new(row: Cells, span: Span, law: Law, boundary: Boundary, options: 
 
   claim if succeeds { result.covers(row, span, boundary, options.cell_width) }
 
-  claim if succeeds {
-    result.faces.size == span.size + 3
-      and result.is_ring == (boundary is :ring)
-      and result.has_ends(boundary)
-  }
+  claim if succeeds { result.have_shape(span.size, boundary) }
 
   cell_width = options.cell_width
   size = span.size
