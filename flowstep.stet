@@ -133,6 +133,9 @@ pub type Stepper {
   claim every method except [set_cap] { identical(@joins, old @joins) }
 
   claim every method { may_follow(@ledger(), (old self).ledger(), old @boundary) }
+  claim every method {
+    counts_may_follow(@counts(), (old self).counts(), old @joins)
+  }
 
 pub fn Stepper.new(
   amounts: [Int],

@@ -19,6 +19,12 @@ pub spec fn may_follow(later: Ledger, earlier: Ledger, boundary: Boundary) -> Bo
     and (right is not :closed or later.right == earlier.right)
 }
 
+// No count at a join has fallen, and nothing has crossed a closed one.
+spec fn counts_may_follow(later: [JoinCount], earlier: [JoinCount], joins: [Join]) -> Bool {
+  later.size == earlier.size == joins.size
+    and every at, join in joins { later[at].may_follow(earlier[at], join.cap) }
+}
+
 spec fn ledgers_follow(snapshots: [Snapshot], boundary: Boundary) -> Bool {
   every at, snapshot in snapshots {
     may_follow(snapshot.ledger, Ledger {}, boundary)

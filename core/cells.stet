@@ -22,6 +22,7 @@ pub const unlimited_flow: Flow = (1 << 115) + 1
 // Returns none if the units are NaN or don't fit in an Int.
 pub fn to_flow(units: F64) -> Flow? {
   claim if units == 0.0 { result == 0 }
+  claim if units.is_nan() { result is none }
 
   whole = try units.to_int()
   grains = Int((units - F64(whole)) * F64(grains_per_unit))
@@ -78,6 +79,11 @@ fn Crossings.with_entry(self, inward: i128) -> Crossings {
 
 // The whole units that have crossed one join in each direction.
 pub data JoinCount { rightward: Count = 0, leftward: Count = 0 }
+
+// Whether neither count has fallen, and nothing has crossed if the cap is 0.
+pub spec fn JoinCount.may_follow(self, earlier: JoinCount, cap: F64?) -> Bool {
+  @as_crossings().extends(earlier.as_crossings()) and (if cap == 0.0 { self == earlier })
+}
 
 // A join's counts, as the stretch on its right would enter them in a ledger.
 spec fn JoinCount.as_crossings(self) -> Crossings {

@@ -99,6 +99,10 @@ fn nearest_covered(law: Law, density: F64) -> F64 {
 // The flux at a density that the run may never reach, where it needn't be finite.
 pub fn unchecked_flux(law: Law, density: F64) -> F64 { law.flux(nearest_covered(law, density)) }
 
+pub spec fn is_flux_at(flux: F64, law: Law, density: F64) -> Bool {
+  if law.flux(counted_as(law, density)) returns answer { flux == answer }
+}
+
 pub fn checked_flux(law: Law, density: F64) -> F64 fails Problem {
   claim if succeeds { result == law.flux(counted_as(law, density)) }
 

@@ -67,6 +67,52 @@ pub spec fn calls_for(
     and flows_of(current, duration) returns parts
     and seams.is_spliced(wanted, row, parts)
     and waves.obey_ends(wanted, boundary, duration)
+    and obey_joins(wanted, rates, row, regimes, joins, duration)
+}
+
+// Whether no join passes more than a rate that it allows.
+spec fn obey_joins(
+  wanted: [Flow],
+  rates: [F64],
+  row: Cells,
+  regimes: [Regime],
+  joins: [Join],
+  duration: F64,
+) -> Bool {
+  regimes.size == row.edges.size - 1
+    and rates.size == joins.size == row.counts.size
+    and wanted.size == row.amounts.size + 1
+    and are_allowed(rates, row, regimes, joins)
+    and every join, rate in rates {
+      seams.is_at_most(wanted[row.edges[join + 1]], rate * duration)
+    }
+}
+
+// Whether each join allows its rate, given the two cells beside it, each under its own law.
+spec fn are_allowed(rates: [F64], row: Cells, regimes: [Regime], joins: [Join]) -> Bool {
+  require regimes.size == row.edges.size - 1, joins.size == row.counts.size
+
+  rates.size <= joins.size and every at, rate in rates {
+    face = row.edges[at + 1]
+    (right_cell, right_stretch) = if face == row.amounts.size { (0, 0) } else { (face, at + 1) }
+    rate.is_nan() or any left: State, right: State {
+      is_state_of(left, row, face - 1, regimes[at])
+        and is_state_of(right, row, right_cell, regimes[right_stretch])
+        and joins[at].allows(rate, left, right)
+    }
+  }
+}
+
+spec fn is_state_of(state: State, row: Cells, cell: Int, regime: Regime) -> Bool {
+  0 <= cell < row.amounts.size
+    and identical(state.density, row.density(cell, regime.options.cell_width))
+    and law.is_flux_at(state.flux, regime.law, state.density)
+}
+
+spec fn stop_at_closed_joins(flows: [Flow], row: Cells, joins: [Join]) -> Bool {
+  flows.size == row.amounts.size + 1 and joins.size == row.counts.size and every at, join in joins {
+    if join.cap == 0.0 { flows[row.edges[at + 1]] == 0 }
+  }
 }
 
 // The longest stable step that doesn't pass `target`, and what crosses each face in it.
@@ -90,6 +136,7 @@ pub fn next_step(
   }
 
   claim if succeeds and row.is_ring { result.1[0] == result.1[row.amounts.size] }
+  claim if succeeds { stop_at_closed_joins(result.1, row, joins) }
 
   rates = join_rates(row, regimes, joins)
   current = current_waves(row, regimes, boundary, rates)
@@ -107,6 +154,7 @@ pub fn next_step(
       seams.splice_obeys(flows, unspliced, row, boundary, rates, duration)
     }
 
+    proof closed_joins_pass_nothing(flows, rates, row, regimes, joins, duration)
     row.prevent_overdrafts(edit flows)
 
     // A join passes less than its rate if the giving cell runs dry, as it can beside a pump. That
@@ -125,6 +173,26 @@ pub fn next_step(
 
     proof is_stable_if_suited(step, row, regimes, boundary, rates, current)
     return (step, flows)
+  }
+}
+
+proof fn closed_joins_pass_nothing(
+  flows: [Flow],
+  rates: [F64],
+  row: Cells,
+  regimes: [Regime],
+  joins: [Join],
+  duration: F64,
+) {
+  require obey_joins(flows, rates, row, regimes, joins, duration)
+  claim stop_at_closed_joins(flows, row, joins)
+
+  prove every at, join in joins {
+    if join.cap == 0.0 { flows[row.edges[at + 1]] == 0 }
+  } by {
+    prove rates[at].is_nan() or rates[at] == 0.0
+    prove (rates[at] * duration).is_nan() or rates[at] * duration == 0.0
+    prove seams.is_at_most(flows[row.edges[at + 1]], rates[at] * duration)
   }
 }
 
@@ -167,10 +235,15 @@ fn passed_rates(row: Cells, rates: [F64], flows: [Flow], duration: F64) -> List<
 }
 
 fn join_rates(row: Cells, regimes: [Regime], joins: [Join]) -> List<F64> fails Problem {
-  claim if succeeds { result.size == joins.size }
+  proved require regimes.size == row.edges.size - 1, joins.size == row.counts.size
+  claim if succeeds {
+    result.size == joins.size and are_allowed(result, row, regimes, joins)
+  }
 
   var rates = List<F64>()
   for at, join in joins {
+    invariant rates.size == at and are_allowed(rates, row, regimes, joins)
+
     next = seams.stretch_after(at, row)
     left = state_of(row, row.edges[at + 1] - 1, regimes[at])
     right = state_of(row, row.edges[next], regimes[next])
@@ -181,6 +254,8 @@ fn join_rates(row: Cells, regimes: [Regime], joins: [Join]) -> List<F64> fails P
 }
 
 fn state_of(row: Cells, cell: Int, regime: Regime) -> State fails Problem {
+  claim if succeeds { is_state_of(result, row, cell, regime) }
+
   density = waves.density_of(row, cell, regime.options.cell_width)
   State { density, flux: checked_flux(regime.law, density) }
 }
