@@ -93,13 +93,39 @@ pub fn solve_row(
   options: Options = Options {},
   caps: [Cap] = [],
 ) -> RowSolution fails Problem | CapProblem {
+  claim if succeeds {
+    result.snapshots.size == times.size and every at, snapshot in result.snapshots {
+      snapshot.time == times[at]
+        and snapshot.accounts_for(stretches)
+        and snapshot.is_reached_from(stretches, boundary, options, caps)
+    }
+  }
+
+  claim if succeeds { tallies_follow(result.snapshots, boundary, caps) }
+  claim if succeeds and result.snapshots.last() is some(last) { result.ledger == last.ledger }
+
   var stepper = Stepper.of_row(stretches, boundary, options, caps)
   check_times(times)
 
+  spec start = stepper
   var snapshots = List<RowSnapshot>()
   for time in times {
+    invariant identical(stepper.boundary, boundary) and start.leads_to(stepper)
+    invariant identical(stepper.joins, start.joins) and stepper.row.balances_with(start.row)
+    invariant stepper.starting_total() == start.starting_total()
+    invariant stepper.ledger() == (snapshots.last()?.ledger else Ledger {})
+    invariant if snapshots.last() is some(last) { last.counts == stepper.counts() }
+    invariant counts_may_follow(stepper.counts(), start.counts(), start.joins)
+    invariant tallies_follow(snapshots, boundary, caps)
+    invariant every snapshot in snapshots {
+      snapshot.accounts_for(stretches)
+        and snapshot.is_reached_from(stretches, boundary, options, caps)
+    }
+
     stepper.advance_to(time)
-    snapshots.push(stepper.row_snapshot())
+    snapshot = stepper.row_snapshot()
+    proof books_balance(snapshot, stepper, start, stretches)
+    snapshots.push(snapshot)
   }
 
   RowSolution { snapshots, ledger: stepper.ledger() }
@@ -122,6 +148,9 @@ pub type Stepper {
     @starting_total() == (old self).starting_total()
       and @amounts().size == (old self).amounts().size
   }
+
+  // Each stretch's books balance.
+  claim every method { @row.balances_with(old @row) }
 
   // What the caller passed stays as it was. Only `set_ends` changes the ends, and `set_cap` a cap.
   claim every method {
@@ -165,11 +194,24 @@ pub fn Stepper.of_row(
   options: Options = Options {},
   caps: [Cap] = [],
 ) -> Stepper fails Problem | CapProblem {
+  claim if succeeds { result.is_start_of_row(stretches, boundary, options, caps) }
+
+  // A start is refused if it's bad, and only then.
+  claim succeeds == is_valid_row(stretches, boundary, options, caps)
+
   if stretches.is_empty() or stretches.any(stretch => stretch.amounts.is_empty()) { fail :no_cells }
   (amounts, edges) = layout.end_to_end(stretches)
   regimes = stretches.map(stretch => layout.regime_of(stretch, options))
   var stepper = begin(amounts, edges, regimes, boundary, options)
-  for cap in caps { stepper.set_cap(cap.join, cap.rate) }
+  spec uncapped = stepper
+  for at, cap in caps {
+    invariant identical(stepper.row, uncapped.row) and identical(stepper.regimes, uncapped.regimes)
+    invariant stepper.is_unstarted(boundary, options) and stepper.has_caps(caps[..at])
+    invariant every done in 0..at { caps[done].is_valid(stepper.joins.size) }
+
+    stepper.set_cap(cap.join, cap.rate)
+  }
+
   stepper
 }
 
@@ -181,6 +223,20 @@ fn begin(
   options: Options,
 ) -> Stepper fails Problem {
   proved require cells.divide(edges, amounts.size), regimes.size == edges.size - 1
+  claim if succeeds {
+    result.amounts() == amounts
+      and result.row.edges == edges
+      and identical(result.regimes, regimes)
+      and identical(result.law, regimes[0].law)
+      and result.is_unstarted(boundary, options)
+      and result.has_caps([])
+  }
+
+  claim succeeds
+    == (are_countable(amounts)
+      and boundary.is_valid()
+      and options.is_valid()
+      and every regime in regimes { regime.law.is_valid() and regime.options.is_valid() })
 
   if amounts.find_where(amount => amount < 0) is some(cell) { fail :negative_amount(cell) }
   for regime in regimes { regime.law.check() }
@@ -215,6 +271,8 @@ pub fn Stepper.snapshot(self) -> Snapshot {
 }
 
 pub fn Stepper.row_snapshot(self) -> RowSnapshot {
+  claim result.shows(self)
+
   RowSnapshot {
     time: @time,
     amounts: @row.amounts,

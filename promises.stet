@@ -63,14 +63,21 @@ pub spec fn Stepper.is_start_of(
   options: Options,
 ) -> Bool {
   @amounts() == amounts
-    and @starting_total() == amounts.sum()
-    and @ledger() == Ledger {}
+    and @is_unstarted(boundary, options)
+    and identical(@law, law)
     and @regimes.size == 1
     and identical(@regimes[0], Regime { law, options })
+}
+
+spec fn Stepper.is_unstarted(self, boundary: Boundary, options: Options) -> Bool {
+  @starting_total() == @amounts().sum()
+    and @ledger() == Ledger {}
+    and @counts().all(count => count == JoinCount {})
     and @row.has_no_fractions()
     and @time == 0.0
     and @steps == 0
-    and @has_settings(law, boundary, options)
+    and identical(@boundary, boundary)
+    and identical(@options, options)
 }
 
 spec fn Stepper.has_settings(self, law: Law, boundary: Boundary, options: Options) -> Bool {
@@ -118,5 +125,134 @@ pub spec fn Stepper.flows_into(self, after: Stepper, step: Step) -> Bool {
   any wanted: List<cells.Flow> {
     plan.calls_for(wanted, @row, @regimes, @joins, @boundary, step.to - step.from)
       and after.row.follows(@row, wanted)
+  }
+}
+
+// The rest are the terms for a row of stretches.
+
+spec fn is_valid_row(
+  stretches: [Stretch],
+  boundary: Boundary,
+  options: Options,
+  caps: [Cap],
+) -> Bool {
+  join_count = if boundary is :ring and stretches.size > 1 {
+    stretches.size
+  } else {
+    stretches.size - 1
+  }
+
+  stretches.size > 0
+    and (every stretch in stretches { stretch.is_valid() })
+    and are_countable(stretches.flat_map(stretch => stretch.amounts))
+    and boundary.is_valid()
+    and options.is_valid()
+    and every cap in caps { cap.is_valid(join_count) }
+}
+
+spec fn are_countable(amounts: [Int]) -> Bool {
+  amounts.all(amount => amount >= 0) and amounts.sum() <= Int.max_value()
+}
+
+pub spec fn Stepper.is_start_of_row(
+  self,
+  stretches: [Stretch],
+  boundary: Boundary,
+  options: Options,
+  caps: [Cap],
+) -> Bool {
+  @holds(stretches)
+    and @is_unstarted(boundary, options)
+    and @has_caps(caps)
+    and every at, stretch in stretches {
+      cell_width = stretch.cell_width else options.cell_width
+      identical(@regimes[at], Regime {
+        law: stretch.law,
+        options: Options { ..options, cell_width },
+      })
+    }
+}
+
+spec fn Stepper.holds(self, stretches: [Stretch]) -> Bool {
+  @amounts() == stretches.flat_map(stretch => stretch.amounts)
+    and layout.is_laid_out(stretches, @amounts(), @row.edges)
+}
+
+spec fn Stepper.has_caps(self, caps: [Cap]) -> Bool {
+  every at, join in @joins { identical(join.cap, joining.cap_on(at, caps)) }
+}
+
+// Whether stable steps lead to this snapshot, from a start with just these arguments.
+pub spec fn RowSnapshot.is_reached_from(
+  self,
+  stretches: [Stretch],
+  boundary: Boundary,
+  options: Options,
+  caps: [Cap],
+) -> Bool {
+  any start: Stepper, reached: Stepper {
+    start.is_start_of_row(stretches, boundary, options, caps)
+      and start.leads_to(reached)
+      and @shows(reached)
+  }
+}
+
+spec fn RowSnapshot.shows(self, stepper: Stepper) -> Bool {
+  @without_counts().shows(stepper) and @counts == stepper.counts()
+}
+
+spec fn RowSnapshot.without_counts(self) -> Snapshot {
+  Snapshot { time: @time, amounts: @amounts, ledger: @ledger, steps: @steps }
+}
+
+// No cell is negative, and the books balance, for the whole row and for each stretch.
+pub spec fn RowSnapshot.accounts_for(self, stretches: [Stretch]) -> Bool {
+  opaque
+
+  start = stretches.flat_map(stretch => stretch.amounts)
+  @without_counts().accounts_for(start.size, start.sum()) and every at, stretch in stretches {
+    (from, to) = (layout.first_cell(stretches, at), layout.first_cell(stretches, at + 1))
+    0 <= from <= to <= @amounts.size
+      and @amounts[from..to].sum()
+        == stretch.amounts.sum()
+          + cells.net_crossing(at, stretches.size, @counts, @ledger)
+          - cells.net_crossing(at + 1, stretches.size, @counts, @ledger)
+  }
+}
+
+proof fn books_balance(
+  snapshot: RowSnapshot,
+  reached: Stepper,
+  start: Stepper,
+  stretches: [Stretch],
+) {
+  require start.holds(stretches), start.is_unstarted(start.boundary, start.options)
+  require reached.row.balances_with(start.row), reached.starting_total() == start.starting_total()
+  require snapshot.shows(reached)
+  claim snapshot.accounts_for(stretches)
+
+  prove every at, stretch in stretches { start.row.opening_balance(at) == stretch.amounts.sum() }
+  prove every at, stretch in stretches { reached.row.opening_balance(at) == stretch.amounts.sum() }
+}
+
+// Nothing in the ledger or the counts falls, and nothing crosses a closed end or join.
+spec fn tallies_follow(snapshots: [RowSnapshot], boundary: Boundary, caps: [Cap]) -> Bool {
+  every at, snapshot in snapshots {
+    snapshot.may_follow(Ledger {}, [], boundary, caps)
+      and (at == 0
+        or snapshot.may_follow(snapshots[at - 1].ledger, snapshots[at - 1].counts, boundary, caps))
+  }
+}
+
+// Any join that `counts` leaves out had counted nothing.
+spec fn RowSnapshot.may_follow(
+  self,
+  ledger: Ledger,
+  counts: [JoinCount],
+  boundary: Boundary,
+  caps: [Cap],
+) -> Bool {
+  may_follow(@ledger, ledger, boundary) and every join, count in @counts {
+    count.may_follow(counts.get(join) else JoinCount {}, joining.cap_on(join, caps))
   }
 }

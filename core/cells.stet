@@ -99,6 +99,24 @@ fn JoinCount.with_entry(self, units: i128) -> JoinCount? {
   }
 }
 
+// The units that have gone right across an edge, less those that have gone left. A join's counts
+// say that, or else the ledger does. On a ring, the first edge is the last.
+pub spec fn net_crossing(
+  edge: Int,
+  stretch_count: Int,
+  counts: [JoinCount],
+  ledger: Ledger,
+) -> Int {
+  join = if edge == 0 { stretch_count - 1 } else { edge - 1 }
+  if 0 <= join < counts.size {
+    counts[join].rightward - counts[join].leftward
+  } else if edge == 0 {
+    ledger.left.inflow - ledger.left.outflow
+  } else {
+    ledger.right.outflow - ledger.right.inflow
+  }
+}
+
 pub fn join_count(stretch_count: Size, is_ring: Bool) -> Int {
   if is_ring and stretch_count > 1 { stretch_count } else { stretch_count - 1 }
 }
@@ -178,6 +196,24 @@ pub fn Cells.span(self, stretch: Int) -> Span {
   require 0 <= stretch < @edges.size - 1
 
   Span { first: @edges[stretch], size: @edges[stretch + 1] - @edges[stretch] }
+}
+
+spec fn Cells.crossed(self, edge: Int) -> Int {
+  net_crossing(edge, @edges.size - 1, @counts, @ledger)
+}
+
+// What a stretch must have started with, if the counts and the ledger are right.
+pub spec fn Cells.opening_balance(self, stretch: Int) -> Int {
+  require 0 <= stretch < @edges.size - 1
+
+  @amounts[@edges[stretch]..@edges[stretch + 1]].sum() - @crossed(stretch) + @crossed(stretch + 1)
+}
+
+// Whether each stretch has gained just what the counts and the ledger say that it has.
+pub spec fn Cells.balances_with(self, earlier: Cells) -> Bool {
+  @edges == earlier.edges and every stretch in 0..@edges.size - 1 {
+    @opening_balance(stretch) == earlier.opening_balance(stretch)
+  }
 }
 
 // What claims mean by a cell's density: its whole units and its fractions, divided by its width.
@@ -440,7 +476,7 @@ pub fn Cells.transfer(edit self, flows: [Flow]) -> Bool {
   proved require @can_afford(flows)
 
   claim @starting_total == old @starting_total and @is_ring == old @is_ring
-  claim @amounts.size == old @amounts.size and @edges == old @edges
+  claim @amounts.size == old @amounts.size and @balances_with(old self)
   claim if not result { identical(self, old self) }
   claim result == ((old self).has_room_for(flows) and (old self).can_count(flows))
   claim if result {
@@ -457,10 +493,58 @@ pub fn Cells.transfer(edit self, flows: [Flow]) -> Bool {
   move_units(edit @amounts, edit @carries, flows)
   @ledger = ledger
   @counts = counts
+  proof stretches_balance(self, old self, flows)
   true
 }
 
+spec fn Cells.units_across(self, flows: [Flow], face: Int) -> Int {
+  require flows.size == @carries.size, 0 <= face < flows.size
+
+  whole_units(@carries[face], flows[face])
+}
+
+proof fn stretches_balance(after: Cells, before: Cells, flows: [Flow]) {
+  require after.edges == before.edges, flows.size == before.carries.size == after.carries.size
+  require every cell, amount in before.amounts {
+    after.amounts[cell]
+      == amount + before.units_across(flows, cell) - before.units_across(flows, cell + 1)
+  }
+
+  require every stretch in 0..before.edges.size - 1 {
+    (after.crossed(stretch) - before.crossed(stretch))
+        - (after.crossed(stretch + 1) - before.crossed(stretch + 1))
+      == before.units_across(flows, before.edges[stretch])
+        - before.units_across(flows, before.edges[stretch + 1])
+  }
+
+  claim after.balances_with(before)
+
+  prove every stretch in 0..before.edges.size - 1 {
+    after.opening_balance(stretch) == before.opening_balance(stretch)
+  } by {
+    inner_faces_cancel(after, before, flows, before.edges[stretch], before.edges[stretch + 1])
+  }
+}
+
+proof fn inner_faces_cancel(after: Cells, before: Cells, flows: [Flow], from: Int, to: Int) {
+  require flows.size == before.carries.size == after.carries.size, 0 <= from <= to < flows.size
+  require every cell, amount in before.amounts {
+    after.amounts[cell]
+      == amount + before.units_across(flows, cell) - before.units_across(flows, cell + 1)
+  }
+
+  claim after.amounts[from..to].sum()
+    == before.amounts[from..to].sum()
+      + before.units_across(flows, from)
+      - before.units_across(flows, to)
+  decreases to - from
+
+  if from < to { inner_faces_cancel(after, before, flows, from, to - 1) }
+}
+
 fn Cells.counts_after(self, flows: [Flow]) -> List<JoinCount>? {
+  claim if result is some(counted) { counted.size == @counts.size }
+
   var counts = List<JoinCount>()
   for join, count in @counts {
     face = @edges[join + 1]

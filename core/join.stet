@@ -106,6 +106,16 @@ pub spec fn is_valid_cap(rate: F64?) -> Bool {
   if rate is some(most) { 0.0 <= most < F64.infinity() }
 }
 
+pub spec fn Cap.is_valid(self, join_count: Int) -> Bool {
+  0 <= @join < join_count and is_valid_cap(@rate)
+}
+
+// The last of these caps that's on this join.
+pub spec fn cap_on(join: Int, caps: [Cap]) -> F64? {
+  last = try caps.last()
+  if last.join == join { last.rate } else { cap_on(join, caps[..caps.size - 1]) }
+}
+
 // `left` and `right` are the crests of the laws on its two sides.
 pub type Join { left: Crests, right: Crests, pub readonly cap: F64? = none }
   claim is_valid_cap(@cap)
@@ -125,6 +135,9 @@ pub fn Join.set_cap(edit self, rate: F64?) fails CapProblem {
 
 // A row's joins, from the left. A single stretch has none, so its law isn't surveyed.
 pub fn between(regimes: [Regime], is_ring: Bool) -> List<Join> {
+  claim result.size == cells.join_count(regimes.size, is_ring)
+    and result.all(join => join.cap is none)
+
   if regimes.size == 1 { return [] }
   crests = regimes.map(regime => Crests(regime.law, regime.unit()))
   List.filled_by(cells.join_count(regimes.size, is_ring), at => {

@@ -1,7 +1,7 @@
 // Claims the package's promises for laws of a caller's own, as README.md says to. `stet prove`
 // proves them again with these laws, one of which loops, can panic and states a greatest density.
 
-import flowstep { Boundary, Law, Options, Solution, Stepper }
+import flowstep { Boundary, Law, Options, RowSolution, Solution, Stepper, Stretch }
 
 fn flux(density: F64, rate: F64) -> F64 { rate * density * density / 2.0 }
 fn wave_speed(density: F64, rate: F64) -> F64 { rate * density }
@@ -46,6 +46,18 @@ fn run(amounts: [Int], take law: Law, boundary: Boundary, times: [F64]) -> Solut
   flowstep.solve(amounts, law, boundary, times)
 }
 
+fn run_row(stretches: [Stretch], boundary: Boundary, times: [F64]) -> RowSolution {
+  claim if succeeds {
+    result.snapshots.size == times.size and every at, snapshot in result.snapshots {
+      snapshot.accounts_for(stretches)
+        and snapshot.is_reached_from(stretches, boundary, Options {}, [])
+        and snapshot.time == times[at]
+    }
+  }
+
+  flowstep.solve_row(stretches, boundary, times)
+}
+
 fn hold_at_red(edit road: Stepper, until: F64) {
   claim if succeeds { road.time == until }
   claim road.ledger().right == (old road).ledger().right
@@ -65,4 +77,9 @@ fn main() {
     hold_at_red(edit road, 1.0)
     if road.amounts()[2] <= 2 { panic("nothing queued") }
   }
+
+  // A join asks about every density up to a law's greatest, so the table has to state that.
+  row = [burgers(1.0), measured([0.0, 0.5, 2.0, 0.0])].map(law => Stretch { amounts: [2, 2], law })
+  counts = run_row(row, :ends(:open, :open), [5.0]).snapshots[0].counts
+  if counts[0].rightward != 10 { panic("the wrong amount crossed") }
 }
