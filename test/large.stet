@@ -1,6 +1,7 @@
-// Runs a million cells whose total is close to the largest Int, and a small ring for many steps.
+// Runs a million cells whose total is close to the largest Int, a small ring for many steps, and a
+// ring of a thousand stretches.
 
-import flowstep { Law, Solution }
+import flowstep { Law, Solution, Stretch }
 
 fn check(run: Solution, start: [Int]) {
   for snapshot in run.snapshots {
@@ -11,10 +12,27 @@ fn check(run: Solution, start: [Int]) {
   }
 }
 
+fn check_many_stretches() {
+  ring = List.filled_by(1000, at => Stretch {
+    amounts: List.filled(1000, 9_000_000_000_000),
+    law: Law.traffic(1.0, if at % 2 == 0 { 2e13 } else { 1e13 }),
+  })
+
+  end = flowstep.solve_row(ring, :ring, [4.0]).snapshots[0]
+  for at, stretch in ring {
+    gain = end.counts[(at - 1).floor_mod(1000)].rightward - end.counts[at].rightward
+    if gain == 0 { panic("nothing queued") }
+    if end.amounts[1000 * at..1000 * (at + 1)].sum() != stretch.amounts.sum() + gain {
+      panic("a stretch's books don't balance")
+    }
+  }
+}
+
 fn main() {
   wide = List.filled_by(1_000_000, cell => if cell % 100 < 50 { 18_000_000_000_000 } else { 0 })
   check(flowstep.solve(wide, Law.traffic(1.0, 2e13), :ends(:feed(1e12), :open), [1.0, 4.0]), wide)
 
   small: List<Int> = [Int.max_value() - 7, 0, 0, 7, 0]
   check(flowstep.solve(small, Law.drift(-1.0), :ring, [0.5, 20_000.0]), small)
+  check_many_stretches()
 }

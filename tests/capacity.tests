@@ -1,15 +1,26 @@
 // Close to the crest of the flux, waves are slow while the flow is at its greatest. A step can then
 // be so long that the last bit of a flow is worth many units.
 
-import flowstep { Boundary, Law, Stepper }
+import flowstep { Boundary, Law, Stepper, Stretch }
 
 fn expect_no_wiggles(start: [Int], take law: Law, boundary: Boundary, target: F64, slack: Int) {
   low = start.min() else panic("there's a cell")
   high = start.max() else panic("there's a cell")
-  var road = Stepper(start, law, boundary)
+  halves = [Stretch { amounts: start[..2], law }, Stretch { amounts: start[2..], law }]
+  var road = if each(false, true) {
+    Stepper.of_row(halves, boundary)
+  } else {
+    Stepper(start, law, boundary)
+  }
+
   while road.steps < 300 and road.step_toward(target) is not none {
     // Nothing holds the level between open ends, so it drifts by the last digit of what has passed.
-    allowed = slack + road.ledger().outflow() / 1_000_000_000_000_000
+    // So does a cell beside a join, whose flux is rounded apart from the one at its other side.
+    passed = max(
+      road.ledger().outflow(),
+      road.counts().map(count => count.rightward + count.leftward).max() else 0,
+    )
+    allowed = slack + passed / 1_000_000_000_000_000
     expect road.amounts().all(amount => low - allowed <= amount <= high + allowed)
   }
 }
