@@ -186,6 +186,7 @@ pub fn Cells.new(amounts: [Int], edges: [Size], is_ring: Bool) -> Cells? {
   Cells { amounts, edges, is_ring, starting_total: total, ledger: Ledger {}, counts, carries }
 }
 
+// Whether the row goes with this kind of boundary and this many joins.
 pub spec fn Cells.takes(self, is_ring: Bool, joins: Int) -> Bool {
   @is_ring == is_ring and @counts.size == joins
 }

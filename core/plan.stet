@@ -1,5 +1,7 @@
 // Plans a step for the whole row: how long it is, and what crosses each face in it.
 
+part plan_terms
+
 import ./boundary { Boundary }
 import ./cells { Cells, Flow }
 import ./join { Join }
@@ -10,110 +12,6 @@ import ./stability { Step }
 import ./stretch { Regime }
 import ./survey { State }
 import ./waves { Waves }
-
-// Whether there's a regime for each of the row's stretches, and `join_count` is right too.
-pub spec fn fit(row: Cells, regimes: [Regime], join_count: Int, boundary: Boundary) -> Bool {
-  regimes.size == row.edges.size - 1 and row.takes(boundary is :ring, join_count)
-}
-
-// Whether a step is stable in every stretch, by that stretch's own law and width.
-pub spec fn is_stable(
-  step: Step,
-  row: Cells,
-  regimes: [Regime],
-  joins: [Join],
-  boundary: Boundary,
-) -> Bool {
-  require fit(row, regimes, joins.size, boundary)
-
-  // `returns _` makes this false, and not undefined, if a caller's law panics.
-  join_rates(row, regimes, joins) returns _
-    and join_rates(row, regimes, joins) returns rates
-    and is_stable_at(rates, step, row, regimes, boundary)
-}
-
-spec fn is_stable_at(
-  rates: [F64],
-  step: Step,
-  row: Cells,
-  regimes: [Regime],
-  boundary: Boundary,
-) -> Bool {
-  opaque
-
-  fit(row, regimes, rates.size, boundary)
-    and stability.allows_for_fastest(step, regimes)
-    and every at, regime in regimes {
-      stability.is_stable(step, row, row.span(at), regime, boundary_of(at, row, boundary, rates))
-    }
-}
-
-// Whether `wanted` are the flows that the laws, joins and ends call for in a step of this length.
-pub spec fn calls_for(
-  wanted: [Flow],
-  row: Cells,
-  regimes: [Regime],
-  joins: [Join],
-  boundary: Boundary,
-  duration: F64,
-) -> Bool {
-  require fit(row, regimes, joins.size, boundary)
-
-  join_rates(row, regimes, joins) returns _
-    and join_rates(row, regimes, joins) returns rates
-    and current_waves(row, regimes, boundary, rates) returns _
-    and current_waves(row, regimes, boundary, rates) returns current
-    and flows_of(current, duration) returns _
-    and flows_of(current, duration) returns parts
-    and seams.is_spliced(wanted, row, parts)
-    and waves.obey_ends(wanted, boundary, duration)
-    and obey_joins(wanted, rates, row, regimes, joins, duration)
-}
-
-// Whether no join passes more than a rate that it allows.
-spec fn obey_joins(
-  wanted: [Flow],
-  rates: [F64],
-  row: Cells,
-  regimes: [Regime],
-  joins: [Join],
-  duration: F64,
-) -> Bool {
-  regimes.size == row.edges.size - 1
-    and rates.size == joins.size == row.counts.size
-    and wanted.size == row.amounts.size + 1
-    and are_allowed(rates, row, regimes, joins)
-    and every join, rate in rates {
-      seams.is_at_most(wanted[row.edges[join + 1]], rate * duration)
-    }
-}
-
-// Whether each join allows its rate, given the two cells beside it, each under its own law.
-spec fn are_allowed(rates: [F64], row: Cells, regimes: [Regime], joins: [Join]) -> Bool {
-  require regimes.size == row.edges.size - 1, joins.size == row.counts.size
-
-  rates.size <= joins.size and every at, rate in rates {
-    face = row.edges[at + 1]
-    (right_cell, right_stretch) = if face == row.amounts.size { (0, 0) } else { (face, at + 1) }
-    rate.is_nan() or any left: State, right: State {
-      is_state_of(left, row, face - 1, regimes[at])
-        and is_state_of(right, row, right_cell, regimes[right_stretch])
-        and joins[at].allows(rate, left, right)
-    }
-  }
-}
-
-spec fn is_state_of(state: State, row: Cells, cell: Int, regime: Regime) -> Bool {
-  0 <= cell < row.amounts.size
-    and identical(state.density, row.density(cell, regime.options.cell_width))
-    and law.is_flux_at(state.flux, regime.law, state.density)
-}
-
-spec fn stop_at_closed_joins(flows: [Flow], row: Cells, joins: [Join]) -> Bool {
-  flows.size == row.amounts.size + 1 and joins.size == row.counts.size and every at, join in joins {
-    if join.cap == 0.0 { flows[row.edges[at + 1]] == 0 }
-  }
-}
 
 // The longest stable step that doesn't pass `target`, and what crosses each face in it.
 pub fn next_step(
@@ -176,53 +74,6 @@ pub fn next_step(
   }
 }
 
-proof fn closed_joins_pass_nothing(
-  flows: [Flow],
-  rates: [F64],
-  row: Cells,
-  regimes: [Regime],
-  joins: [Join],
-  duration: F64,
-) {
-  require obey_joins(flows, rates, row, regimes, joins, duration)
-  claim stop_at_closed_joins(flows, row, joins)
-
-  prove every at, join in joins {
-    if join.cap == 0.0 { flows[row.edges[at + 1]] == 0 }
-  } by {
-    prove rates[at].is_nan() or rates[at] == 0.0
-    prove (rates[at] * duration).is_nan() or rates[at] * duration == 0.0
-    prove seams.is_at_most(flows[row.edges[at + 1]], rates[at] * duration)
-  }
-}
-
-proof fn is_stable_if_suited(
-  step: Step,
-  row: Cells,
-  regimes: [Regime],
-  boundary: Boundary,
-  rates: [F64],
-  current: [Waves],
-) {
-  require fit(row, regimes, rates.size, boundary)
-  require are_waves_of(current, row, regimes, boundary, rates),
-    stability.suits_all(step, current, regimes)
-  claim is_stable_at(rates, step, row, regimes, boundary)
-
-  prove every at, regime in regimes {
-    stability.is_stable(step, row, row.span(at), regime, boundary_of(at, row, boundary, rates))
-  } by {
-    stability.is_stable_if_suited(
-      step,
-      row,
-      row.span(at),
-      regime,
-      boundary_of(at, row, boundary, rates),
-      current[at],
-    )
-  }
-}
-
 // The rate at which `flows` cross each join. That's exactly its own rate, unless its flow was cut.
 fn passed_rates(row: Cells, rates: [F64], flows: [Flow], duration: F64) -> List<F64> {
   claim result.size == rates.size
@@ -258,23 +109,6 @@ fn state_of(row: Cells, cell: Int, regime: Regime) -> State fails Problem {
 
   density = waves.density_of(row, cell, regime.options.cell_width)
   State { density, flux: checked_flux(regime.law, density) }
-}
-
-// Whether these are the waves of each stretch, with its own cells and edges.
-spec fn are_waves_of(
-  current: [Waves],
-  row: Cells,
-  regimes: [Regime],
-  boundary: Boundary,
-  rates: [F64],
-) -> Bool {
-  require fit(row, regimes, rates.size, boundary)
-
-  current.size <= regimes.size and every at in 0..current.size {
-    edges = boundary_of(at, row, boundary, rates)
-    current[at].have_shape(row.span(at).size, edges)
-      and current[at].are_of(row, row.span(at), regimes[at].law, edges, regimes[at].options)
-  }
 }
 
 fn current_waves(row: Cells, regimes: [Regime], boundary: Boundary, rates: [F64]) -> List<Waves>
