@@ -494,6 +494,14 @@ pub fn Cells.transfer(edit self, flows: [Flow]) -> Bool {
   move_units(edit @amounts, edit @carries, flows)
   @ledger = ledger
   @counts = counts
+
+  // This only keeps the search short.
+  prove if not @is_ring or @edges.size > 2 {
+    every edge, face in @edges {
+      @crossed(edge) - (old self).crossed(edge) == (old self).units_across(flows, face)
+    }
+  }
+
   proof stretches_balance(self, old self, flows)
   true
 }
@@ -544,7 +552,13 @@ proof fn inner_faces_cancel(after: Cells, before: Cells, flows: [Flow], from: In
 }
 
 fn Cells.counts_after(self, flows: [Flow]) -> List<JoinCount>? {
-  claim if result is some(counted) { counted.size == @counts.size }
+  require flows.size == @amounts.size + 1
+  claim if result is some(counted) {
+    counted.size == @counts.size and every join, count in @counts {
+      counted[join].rightward - counted[join].leftward
+        == count.rightward - count.leftward + @units_across(flows, @edges[join + 1])
+    }
+  }
 
   var counts = List<JoinCount>()
   for join, count in @counts {

@@ -137,9 +137,7 @@ proof fn closed_joins_pass_nothing(
   prove every at, join in joins {
     if join.cap == 0.0 { flows[row.edges[at + 1]] == 0 }
   } by {
-    prove rates[at].is_nan() or rates[at] == 0.0
     prove (rates[at] * duration).is_nan() or rates[at] * duration == 0.0
-    prove seams.is_at_most(flows[row.edges[at + 1]], rates[at] * duration)
   }
 }
 

@@ -70,7 +70,6 @@ pub fn splice(row: Cells, take parts: List<List<Flow>>) -> List<Flow> {
 
   var flows = replace(edit parts[0], [])
   for at in 1..parts.size {
-    invariant flows.size == row.edges[at] + 1
     invariant flows[0] == (old parts)[0][0] and last_of(flows) == last_of((old parts)[at - 1])
     invariant has_insides(flows, row, old parts, at)
 

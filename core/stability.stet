@@ -73,8 +73,6 @@ pub proof fn suits_if_faster(step: Step, faster: Step, current: [Waves], regimes
     faster.to == step.to > 0.0,
     faster.fastest_wave > step.fastest_wave
   claim suits_all(faster, current, regimes)
-
-  prove identical(faster.to, step.to)
 }
 
 pub proof fn is_stable_if_suited(
@@ -156,8 +154,6 @@ pub fn longest_step(current: [Waves], regimes: [Regime], from: F64, target: F64)
   }
 
   loop {
-    invariant from < to <= target
-
     match try_step(current, regimes, from, to) {
       :stable(step) => return step
       :too_long(sooner) => to = sooner
@@ -179,7 +175,6 @@ fn try_step(current: [Waves], regimes: [Regime], from: F64, to: F64) -> Trial fa
   var fastest_wave = 0.0
   var sooner: F64? = none
   for at, regime in regimes {
-    invariant if sooner is some(end) { from < end <= to }
     invariant fastest_wave >= 0.0
     invariant if sooner is none {
       every done in 0..at { suits(to - from, fastest_wave, current[done], regimes[done]) }

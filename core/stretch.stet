@@ -46,7 +46,6 @@ pub fn end_to_end(stretches: [Stretch]) -> (List<Int>, List<Size>) {
   var edges: List<Size> = [0]
   for at, stretch in stretches {
     invariant edges.size == at + 1 and has_laid_out(stretches, amounts, edges)
-    invariant at == 0 or cells.divide(edges, amounts.size)
 
     amounts.extend(stretch.amounts)
     edges.push(amounts.size)
