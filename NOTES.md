@@ -9,7 +9,7 @@ None.
 3. No step is longer than the fastest current wave allows. Each stretch's waves are measured against its own cell width.
 4. Each snapshot is taken at exactly the time that I asked for.
 5. A flow of less than one unit a step still arrives, because its fractions are carried forward.
-6. A shock stays sharp, moves at the right speed and grows no wiggles beyond rounding, which is one unit until counts come near 10^15.
+6. A shock stays sharp, moves at the right speed and grows no wiggles beyond rounding, which is one unit until counts, in a cell or at a join, come near 10^15.
 7. Each end's inflow and outflow are what crossed it in that direction. They never fall, and nothing crosses a closed end.
 8. A flow is cut only if the cell that it leaves would otherwise go negative.
 9. A run keeps the laws, widths and options that I passed. Only `set_ends` changes its ends, and only `set_cap` changes a cap. Neither changes anything else.
@@ -38,3 +38,5 @@ None.
 - A cap limits what crosses a join, which is the difference if both directions flow.
 - If the caps that are given at the start name a join twice, the later one holds. All of them must be valid.
 - The options' `cell_width` must be valid even if every stretch gives its own.
+- An offer or a room skips any density, other than the cell's own, at which the flux is NaN. A flux counts as growing forever if it becomes infinite, or if it keeps growing from the densest cell that can be counted up to the largest float.
+- A join shares a drained cell with a pump as any other flow does, and what it didn't get isn't owed later.
