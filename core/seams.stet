@@ -15,6 +15,23 @@ pub fn stretch_after(join: Int, row: Cells) -> Int {
 pub fn boundary_of(stretch: Int, row: Cells, boundary: Boundary, rates: [F64]) -> Boundary {
   proved require row.takes(boundary is :ring, rates.size), 0 <= stretch < row.edges.size - 1
 
+  // The claim of stability goes by this function, so it mustn't lose an end or overlook a join.
+  claim if row.edges.size == 2 {
+    identical(result, boundary)
+  } else {
+    result is :ends(left_edge, right_edge)
+      and (if stretch == 0 and boundary is :ends(end, _) {
+        identical(left_edge, end)
+      } else {
+        left_edge is :feed(_)
+      })
+      and (if stretch == rates.size and boundary is :ends(_, end) {
+        identical(right_edge, end)
+      } else {
+        right_edge is :feed(_)
+      })
+  }
+
   last = row.edges.size - 2
   if last == 0 { return boundary }
   (left, right) = match boundary {
