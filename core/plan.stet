@@ -46,7 +46,9 @@ pub fn next_step(
     duration = step.to - from
     parts = flows_of(current, duration)
     spec unspliced = parts
-    prove seams.obey_edges(parts, row, boundary, rates, duration)
+
+    // This keeps the search short, whichever laws a caller's program has.
+    proof parts_obey_edges(parts, current, row, regimes, boundary, rates, duration)
     var flows = seams.splice(row, parts)
     prove calls_for(flows, row, regimes, joins, boundary, duration) by {
       seams.splice_obeys(flows, unspliced, row, boundary, rates, duration)

@@ -123,6 +123,27 @@ spec fn are_waves_of(
   }
 }
 
+proof fn parts_obey_edges(
+  parts: [List<Flow>],
+  current: [Waves],
+  row: Cells,
+  regimes: [Regime],
+  boundary: Boundary,
+  rates: [F64],
+  duration: F64,
+) {
+  require fit(row, regimes, rates.size, boundary), parts.size == current.size == regimes.size
+  require are_waves_of(current, row, regimes, boundary, rates)
+  require every at in 0..current.size { current[at].make(parts[at], duration) }
+  claim seams.obey_edges(parts, row, boundary, rates, duration)
+
+  // This names the boundary that each stretch's flows obey.
+  prove every at in 0..current.size {
+    parts[at].size == row.span(at).size + 1
+      and current[at].have_shape(parts[at].size - 1, boundary_of(at, row, boundary, rates))
+  }
+}
+
 proof fn closed_joins_pass_nothing(
   flows: [Flow],
   rates: [F64],

@@ -120,6 +120,8 @@ pub spec fn obey_edges(
   rates: [F64],
   duration: F64,
 ) -> Bool {
+  opaque
+
   require row.takes(boundary is :ring, rates.size)
 
   are_parts_of(row, parts) and every at in 0..parts.size {

@@ -105,11 +105,33 @@ spec fn is_limit_beyond(
   low: F64,
   high: F64,
 ) -> Bool {
+  opaque
+
   (if low < current.low { survey.is_limit_between(speed, law, low, current.low) })
     and any doublings: Doublings {
       is_limit_above(speed, law, current.high, unit, high, doublings)
         and not (doubled(current.high, unit, high, doublings.count) < high)
     }
+}
+
+proof fn faster_is_limit_too(
+  speed: F64,
+  faster: F64,
+  current: Waves,
+  law: Law,
+  unit: F64,
+  low: F64,
+  high: F64,
+) {
+  require speed <= faster, is_limit_beyond(speed, current, law, unit, low, high)
+  claim is_limit_beyond(faster, current, law, unit, low, high)
+
+  // The same doublings serve.
+  prove every doublings: Doublings {
+    if is_limit_above(speed, law, current.high, unit, high, doublings) {
+      is_limit_above(faster, law, current.high, unit, high, doublings)
+    }
+  }
 }
 
 // Unlike a plain Int, this count needn't be proved to fit in 64 bits.
@@ -123,6 +145,8 @@ spec fn is_limit_above(
   to: F64,
   doublings: Doublings,
 ) -> Bool {
+  opaque
+
   every done in 0..doublings.count {
     survey.is_limit_between(
       speed,
@@ -206,6 +230,13 @@ fn fastest_during(current: Waves, regime: Regime, duration: F64) -> F64 fails Pr
   started = fastest_started(current, regime.law, regime.unit(), duration)
   speed = max(current.fastest, started)
   prove if duration * speed <= regime.reach() { started < F64.infinity() and started <= speed }
+
+  // This keeps the search short, whichever laws a caller's program has.
+  prove if duration * speed <= regime.reach() { allows_for(duration, speed, current, regime) } by {
+    (low, high) = current.range_after(duration)
+    faster_is_limit_too(started, speed, current, regime.law, regime.unit(), low, high)
+  }
+
   speed
 }
 
