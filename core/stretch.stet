@@ -45,6 +45,7 @@ pub fn end_to_end(stretches: [Stretch]) -> (List<Int>, List<Size>) {
   var amounts = List<Int>()
   var edges: List<Size> = [0]
   for at, stretch in stretches {
+    // Adding a stretch leaves the earlier ones where they were.
     invariant edges.size == at + 1 and has_laid_out(stretches, amounts, edges)
 
     amounts.extend(stretch.amounts)
