@@ -1,7 +1,7 @@
 # Notes
 
 ## Open questions about the spec
-None.
+- **What should a tick do that's longer than a stable step?** The ticket has the run step from each tick to the next, and SPEC.md has every step respect the stability limit. Rule 3 wins: the run takes the longest stable steps up to the tick, as it would up to a requested time, and still lands on it. It isn't refused, since waves can speed up partway through a run. A tick that's right at the limit can be over it by float rounding, and then gets a second, tiny step.
 
 ## Rules that must always hold
 1. Nothing is created or lost: the total equals the starting total plus inflow minus outflow, exactly.
@@ -21,12 +21,15 @@ None.
 15. Each stretch's books balance: its total is its starting total, plus what the counts and the ledger say came in at its two edges, minus what they say left, exactly.
 16. A join's flow depends only on the two cells beside it. It never passes more than the offer, the room or its cap, but for rounding, and nothing crosses a closed one. Unused allowance isn't saved up.
 17. A join's counts are the whole units that crossed it in each direction. They never fall, and they aren't in the ledger.
-18. A program that was written before there were stretches still builds, and gets the same answers, as fast. So `Snapshot`, `Options` and `Problem` have gained no field or case.
+18. A program that was written before there were stretches or ticks still builds, and gets the same answers, as fast. Only one that names every option, or every setting that can be refused, needs `tick` added.
+19. Ticks never drift. The nth falls at n times the tick's length, however long the run, and whatever times I asked for, or ends or caps I changed, before it.
 
 ## Other rules that a user would notice
 - Times must be finite, at least 0 and in order. They may repeat, and `solve` checks them all before it takes a step.
 - A requested time ends a step, so asking for more snapshots can change the later ones slightly.
-- There's no limit on the number of steps. With no waves and no flux, one step goes straight to the requested time.
+- Rule 4 outranks "no slivers". If I ask for two times near one tick, the first stands in for it, and a tiny step reaches the second. Once a stepper has landed on a tick, a time just after it takes a tiny step too, and one just before it has passed.
+- If a stable step would reach a tick but not the later time that stands in for it, the run aims halfway to that time instead, so that no sliver is left.
+- There's no limit on the number of steps, however short the tick. With no tick, no waves and no flux, one step goes straight to the requested time.
 - However slow the waves are, a step is cut short before the law's flux would carry more than 2^48 units, or one and a half times the fullest cell if that's more. So a road at capacity takes more than one step to reach a very distant time.
 - The total, the whole inflow, the whole outflow, each count at a join, a cell's worth of a reservoir and one step's flow across a face must each fit in an Int, or the step fails. A pump may ask for any amount, since only what it gets is counted.
 - A unit crosses a face once half of it is due. A flow is measured to 2^-52 of a unit in each step.
