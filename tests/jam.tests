@@ -151,7 +151,7 @@ test "a join asks a law only within its range too" (
       Stretch { ..setup.stretch(), law: Partial(setup, hundredths, shortfall).law(is_strict) }
     })
 
-    flowstep.solve_row(stretches, row.boundary(), [7.3 * row.tick()], row.first.options())
+    flowstep.solve_row(stretches, row.boundary(), [7.3 * row.crossing_time()], row.first.options())
   })
 
   expect runs[0] == runs[1]

@@ -21,7 +21,7 @@ test "each stretch's books balance, no count falls and no cap is passed" (row: R
   var stepper = row.start()
   loop {
     before = stepper.row_snapshot()
-    step = stepper.step_toward(7.3 * row.tick()) else break
+    step = stepper.step_toward(7.3 * row.crossing_time()) else break
     after = stepper.row_snapshot()
     expect after.amounts.all(amount => amount >= 0)
     crossed = net_crossings(after, row.ends is none)
@@ -40,7 +40,7 @@ test "each stretch's books balance, no count falls and no cap is passed" (row: R
     }
   }
 
-  expect stepper.time == 7.3 * row.tick()
+  expect stepper.time == 7.3 * row.crossing_time()
 }
 
 // Checks a few steps against each stretch's waves, at every density that it's sure to span before
@@ -121,7 +121,7 @@ test "a step allows for the wave that a join starts when a pump leaves it short"
 test "a join never overfills a road or a bed" (row: Row) {
   closed = Row { ..row, ends: row.ends.map(_ => (Edge.closed, Edge.closed)) }
   var stepper = closed.start()
-  while stepper.step_toward(20.0 * row.tick()) is not none {
+  while stepper.step_toward(20.0 * row.crossing_time()) is not none {
     for at, setup in row.setups() {
       if setup.shape is :drift | :ripples { continue }
       jam = 100 * setup.one_percent() + setup.slack()
@@ -152,8 +152,8 @@ fn is_near(one: Int, other: Int) -> Bool { (one - other).abs() <= 1 }
 test "a row of stretches and its mirror image agree" (row: Row) {
   var run = row.start(), mirror = start_mirror_image(row)
   for time in [0.4, 2.0, 7.3] {
-    run.advance_to(time * row.tick())
-    mirror.advance_to(time * row.tick())
+    run.advance_to(time * row.crossing_time())
+    mirror.advance_to(time * row.crossing_time())
     for cell, amount in mirror.amounts().reversed() { expect is_near(amount, run.amounts()[cell]) }
     for join, count in run.counts() {
       image = mirror.counts()[mirror_join(row, join)]
@@ -171,7 +171,7 @@ test "a row of stretches and its mirror image agree" (row: Row) {
 
 test "it doesn't matter which stretch of a ring comes first" (row: Row) {
   stretches = row.stretches()
-  times = [5.0 * row.tick()]
+  times = [5.0 * row.crossing_time()]
   ring = flowstep.solve_row(stretches, :ring, times, row.first.options()).snapshots[0]
   turned = flowstep.solve_row(turn(stretches, 1), :ring, times, row.first.options()).snapshots[0]
   expect turned.amounts == turn(ring.amounts, stretches[0].amounts.size)

@@ -306,7 +306,7 @@ fn step_row(row: Row, edit models: [Model], duration: F64) {
 
 fn expect_row_agreement(edit stepper: Stepper, edit models: [Model], row: Row) {
   noise = 1e-5 + 1e-7 * F64(row.first.one_percent())
-  target = stepper.time + 3.7 * row.tick()
+  target = stepper.time + 3.7 * row.crossing_time()
   while stepper.step_toward(target) is some(step) {
     duration = step.to - step.from
     step_row(row, edit models, duration)

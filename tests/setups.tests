@@ -118,7 +118,7 @@ pub fn Row.join_count(self) -> Int {
 pub fn Row.cap(self, join: Int) -> F64? { @setups()[join].density(try @caps[join]) / 4.0 }
 
 // About the time that a wave takes to cross the narrowest cell.
-pub fn Row.tick(self) -> F64 {
+pub fn Row.crossing_time(self) -> F64 {
   @setups().map(setup => setup.cell_width()).min() else panic("there's a stretch")
 }
 
