@@ -14,6 +14,7 @@ import ./core/plan
 import ./core/problem
 import ./core/stability
 import ./core/stretch as layout { Regime }
+import ./core/tick { Tick }
 
 pub type Boundary = boundaries.Boundary
 pub type Cap = joining.Cap
@@ -136,6 +137,7 @@ pub type Stepper {
   row: Cells,
   regimes: List<Regime>,
   joins: List<Join>,
+  ticks: Int = 0,         // These have been reached, or stood in for.
   pub readonly law: Law,  // If there are several stretches, this is the first one's.
   pub readonly boundary: Boundary,
   pub readonly options: Options,
@@ -313,8 +315,9 @@ pub fn Stepper.set_cap(edit self, join: Int, rate: F64?) fails CapProblem {
   @joins[join].set_cap(rate)
 }
 
-// Takes the longest stable step that doesn't pass `target`, or returns none if that's the time
-// already. A failure changes nothing.
+// Takes the longest stable step that doesn't pass `target` or the next tick, or returns none if
+// `target` is the time already. A target within a millionth of a tick stands in for that tick. A
+// failure changes nothing.
 pub fn Stepper.step_toward(edit self, target: F64) -> Step? fails Problem {
   claim if fails or result is none { identical(self, old self) }
   claim if succeeds and result is none { @time == target }
@@ -325,10 +328,13 @@ pub fn Stepper.step_toward(edit self, target: F64) -> Step? fails Problem {
   check_time(target, @time)
   if target == @time { return none }
 
-  (step, flows) = plan.next_step(@row, @regimes, @joins, @boundary, @time, target)
+  next_tick = @options.tick.map(length => Tick.nth(@ticks + 1, length))
+  stop = if next_tick is some(next) { next.stop_toward(target) } else { target }
+  (step, flows) = plan.next_step(@row, @regimes, @joins, @boundary, @time, stop)
   if not @row.transfer(flows) { fail :too_many_units }
   @time = step.to
   @steps += 1
+  if next_tick is some(next) and next.is_reached(step.to, target) { @ticks += 1 }
   step
 }
 

@@ -11,14 +11,22 @@ pub data Options {
   // By default it's monotonized central, or minmod while the flux curves both ways over the
   // densities that are present.
   limiter: Limiter? = none,
+
+  // A step ends at each multiple of this time, and sooner too if the waves call for that.
+  tick: F64? = none,
 }
 
 // No wave may be let cross more than one cell in a step.
 pub spec fn Options.is_valid(self) -> Bool {
-  0.0 < @cell_width < F64.infinity() and 0.0 < @courant <= 1.0
+  0.0 < @cell_width < F64.infinity()
+    and 0.0 < @courant <= 1.0
+    and (if @tick is some(length) { 0.0 < length < F64.infinity() })
 }
 
 pub fn Options.check(self) fails Problem {
   if not (@cell_width.is_finite() and @cell_width > 0.0) { fail :bad_setting(:cell_width) }
   if not (0.0 < @courant <= 1.0) { fail :bad_setting(:courant) }
+  if @tick is some(length) and not (length.is_finite() and length > 0.0) {
+    fail :bad_setting(:tick)
+  }
 }

@@ -8,6 +8,7 @@ pub table Setting | rule: Str {
   speed           | "must be finite"
   max_density     | "must be finite and above 0"
   exponent        | "must be finite and at least 1"
+  tick            | "must be finite and above 0"
 }
 
 pub type Problem =

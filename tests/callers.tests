@@ -3,7 +3,7 @@
 import flowstep { Law, Ledger, Options, Problem, Snapshot, Solution }
 
 test "a pattern can name every field of the options, a solution and a snapshot" {
-  Options { cell_width, courant, limiter } = Options {}
+  Options { cell_width, courant, limiter, tick: _ } = Options {}
   Solution { snapshots, ledger: _ } =
     flowstep.solve([7], Law.drift(1.0), :ring, [1.0], Options { cell_width, courant, limiter })
   Snapshot { time, amounts, ledger, steps } = snapshots[0]
@@ -14,7 +14,7 @@ fn is_bad_input(problem: Problem) -> Bool {
   match problem {
     :no_cells | :negative_amount(_) | :ring_has_no_ends | :bad_time(_) => true
     :bad_setting(:cell_width | :courant | :reservoir | :feed) => true
-    :bad_setting(:speed | :max_density | :exponent) => true
+    :bad_setting(:speed | :max_density | :exponent | :tick) => true
     :bad_flux(_) | :bad_wave_speed(_) | :too_many_units | :step_too_short(_) => false
   }
 }

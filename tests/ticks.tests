@@ -1,0 +1,123 @@
+// Runs that step on a steady tick.
+
+import flowstep { Boundary, Cap, Law, Options, Problem, Stepper }
+import ./stretches { pipe, rightward, road }
+
+const pulse: List<Int> = [1600, 0, 0, 0]
+
+fn ring(tick: F64?) -> Stepper {
+  Stepper(pulse, Law.drift(1.0), :ring, Options { limiter: :first_order, tick })
+}
+
+// The count of steps and the cells at each time, in a whole run of the ring.
+fn solve_ring(tick: F64?, times: [F64]) -> (List<Int>, List<List<Int>>) {
+  snapshots = flowstep.solve(pulse, Law.drift(1.0), :ring, times, ring(tick).options).snapshots
+  expect snapshots.map(snapshot => snapshot.time) == times
+  (snapshots.map(snapshot => snapshot.steps), snapshots.map(snapshot => snapshot.amounts))
+}
+
+fn step_ends(edit stepper: Stepper, target: F64) -> List<F64> {
+  var ends = List<F64>()
+  while stepper.step_toward(target) is some(step) { ends.push(step.to) }
+  ends
+}
+
+test "a tick makes even steps, and adds no snapshots" {
+  expect solve_ring(0.5, [1.0]) == ([2], [[400, 800, 400, 0]])
+  expect solve_ring(none, [1.0]) == ([2], [[144, 1312, 144, 0]])
+}
+
+test "a time between ticks ends a step, and doesn't shift the later ticks" {
+  var run = ring(0.5)
+  expect step_ends(edit run, 0.75) == [0.5, 0.75]
+  between = run.snapshot().amounts
+  expect between == [600, 800, 200, 0]
+  expect step_ends(edit run, 2.0) == [1.0, 1.5, 2.0]
+  expect run.amounts() == [225, 425, 575, 375]
+  expect solve_ring(0.5, [0.0, 0.75, 0.75, 2.0])
+    == ([0, 2, 2, 5], [pulse, between, between, run.amounts()])
+}
+
+test "three ticks of 0.1 make 0.3, with no sliver of a step" {
+  expect solve_ring(0.1, [0.3, 0.6, 1.0]).0 == [3, 6, 10]
+  expect solve_ring(0.3, [0.9, 1.2]).0 == [3, 4]
+}
+
+test "a time stands in for a tick just if it's within a millionth of the tick's length" {
+  (tick, side) = (each(1e-9, 0.5, 3600.0), each(-1.0, 1.0))
+  (offset, extra_steps) = each((0.99e-6, 0), (1.01e-6, 1))
+  var still = Stepper([3], Law.drift(0.0), :ring, Options { tick })
+  still.advance_to((100.0 + side * offset) * tick)
+  ends = step_ends(edit still, 101.5 * tick)
+  expect ends.last_items(2) == [101.0 * tick, 101.5 * tick] and still.steps == 102 + extra_steps
+}
+
+test "several times near one tick are each met, and use up only that tick" {
+  expect solve_ring(0.5, [1e-9, 0.4999999, 0.4999999, 0.5000001, 1.5]).0 == [1, 2, 2, 3, 5]
+}
+
+test "a tick that has been landed on can't be stood in for" {
+  var run = ring(0.5)
+  _ = run.step_toward(9.0)
+  expect run.advance_to(0.4999999) fails :bad_time(_)
+  expect step_ends(edit run, 0.5000001) == [0.5000001]
+  expect step_ends(edit run, 1.25) == [1.0, 1.25]
+}
+
+test "ticks don't drift in a long run" {
+  var run = ring(0.1)
+  ends = step_ends(edit run, 1000.0)
+  expect ends[4999] == 500.0 and ends == List.filled_by(10_000, at => F64(at + 1) * 0.1)
+  expect run.steps == 10_000 and run.amounts() == [400, 400, 400, 400]
+}
+
+test "a run steps on its ticks even if nothing moves" {
+  var still = Stepper([3, 7], Law.drift(0.0), :ends(:closed, :closed), Options { tick: 2.0 })
+  still.advance_to(10.0)
+  expect still.steps == 5 and still.amounts() == [3, 7]
+}
+
+test "a tick may be as short or as long as a float can be" {
+  (tick, target) = each((5e-324, 1e-323), (1e308, F64.max_value()))
+  var still = Stepper([3], Law.drift(0.0), :ring, Options { tick })
+  expect step_ends(edit still, target) == [tick, target]
+}
+
+test "a signal that changes between ticks doesn't shift them" {
+  lanes = [road(4, 40, 200.0), road(3, 0, 100.0)]
+  ends = Boundary.ends(:reservoir(40.0), :open)
+  red = [Cap { join: 0, rate: 0.0 }]
+  var signal = Stepper.of_row(lanes, ends, Options { tick: 0.5 }, red)
+  signal.advance_to(5.2)
+  expect signal.steps == 11 and signal.counts() == rightward([0])
+  whole = flowstep.solve_row(lanes, ends, [5.2], signal.options, red)
+  expect whole.snapshots == [signal.row_snapshot()]
+
+  signal.set_cap(0, none)
+  expect signal.step_toward(15.0)?.to == 5.5
+  signal.advance_to(15.0)
+  expect signal.steps == 31 and signal.counts() == rightward([245])
+  expect signal.ledger().inflow() == 480 and signal.ledger().outflow() == 130
+  expect signal.amounts() == [40, 40, 144, 171, 42, 40, 33]
+}
+
+test "neither a change of ends nor a step that fails shifts the ticks" {
+  var tank = Stepper([3], Law.drift(0.0), :ends(:closed, :closed), Options { tick: 0.5 })
+  tank.advance_to(0.7)
+  tank.set_ends(:reservoir(1e30), :open)
+  expect tank.advance_to(each(1.0, 2.0)) fails :too_many_units
+  tank.set_ends(:feed(1.0), :open)
+  expect step_ends(edit tank, 2.0) == [1.0, 1.5, 2.0]
+}
+
+test "a bad tick is refused at the start" {
+  options = Options { tick: each(0.0, -1.0, F64.infinity(), F64.nan()) }
+  expect Stepper(pulse, Law.drift(1.0), :ring, options) fails :bad_setting(:tick)
+  expect flowstep.solve(pulse, Law.drift(1.0), :ring, [], options) fails :bad_setting(:tick)
+
+  row = List.filled(each(1, 2), pipe(pulse, 1.0))
+  expect Stepper.of_row(row, :ring, options) fails Problem.bad_setting(:tick)
+  expect flowstep.solve_row(row, :ring, [], options) fails Problem.bad_setting(:tick)
+}
+
+expect "{Problem.bad_setting(:tick)}" == "tick must be finite and above 0"
