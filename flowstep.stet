@@ -330,7 +330,14 @@ pub fn Stepper.step_toward(edit self, target: F64) -> Step? fails Problem {
 
   next_tick = @options.tick.map(length => Tick.nth(@ticks + 1, length))
   stop = if next_tick is some(next) { next.stop_toward(target) } else { target }
-  (step, flows) = plan.next_step(@row, @regimes, @joins, @boundary, @time, stop)
+  var (step, flows) = plan.next_step(@row, @regimes, @joins, @boundary, @time, stop)
+
+  // Ending between a tick and the time that stands in for it would leave a sliver of a step.
+  if next_tick is some(next) and next.time <= step.to < stop {
+    halfway = min(@time + (stop - @time) / 2.0, step.to)
+    (step, flows) = plan.next_step(@row, @regimes, @joins, @boundary, @time, halfway)
+  }
+
   if not @row.transfer(flows) { fail :too_many_units }
   @time = step.to
   @steps += 1

@@ -121,3 +121,38 @@ test "a bad tick is refused at the start" {
 }
 
 expect "{Problem.bad_setting(:tick)}" == "tick must be finite and above 0"
+
+test "a tick that's too long for the waves is reached in stable steps" {
+  var run = ring(2.0)
+  ends = step_ends(edit run, 5.0)
+  expect ends.map(end => end.to_fixed(1)).join(" ") == "0.9 1.8 2.0 2.9 3.8 4.0 4.9 5.0"
+  expect ends[2] == 2.0 and ends[5] == 4.0
+  expect run.amounts() == solve_ring(none, [2.0, 4.0, 5.0]).1[2]
+}
+
+test "a tick is split once the waves speed up" {
+  var full = Stepper.of_row([road(4, 50, 100.0)], :ends(:open, :open), Options { tick: 5.0 })
+  expect step_ends(edit full, 10.0) == [5.0, 10.0]
+  full.set_ends(:open, :closed)
+  ends = step_ends(edit full, 17.0)
+  expect ends[0] < 12.0 and ends.has(15.0) and full.amounts().all(cars => cars <= 100)
+}
+
+test "a step that the waves end just short of a tick doesn't stand in for it" {
+  var run = ring(0.9000001)
+  expect step_ends(edit run, 1.0) == [0.9, 0.9000001, 1.0]
+}
+
+test "the waves leave no sliver between a tick and a later time that stands in for it" {
+  var run = ring(each(0.9, 0.8999999))
+  expect step_ends(edit run, 0.9000004) == [0.4500002, 0.9000004]
+  expect step_ends(edit run, 1.0) == [1.0]
+}
+
+test "a time that stands in for a tick may be several stable steps past it" {
+  var idle = Stepper.of_row([road(2, 50, 100.0)], :ends(:open, :open), Options { tick: 1e7 })
+  idle.advance_to(1e7 - 11.0)
+  idle.set_ends(:open, :closed)
+  ends = step_ends(edit idle, 1e7 + 9.0)
+  expect ends.last() == 1e7 + 9.0 and 20 <= ends.size <= 24
+}
