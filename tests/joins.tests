@@ -45,8 +45,8 @@ test "each stretch's books balance, no count falls and no cap is passed" (row: R
 
 // Checks a few steps against each stretch's waves, at every density that it's sure to span before
 // the step or after it. Fractions can put a cell a unit from its amount.
-fn expect_stable_steps(row: Row) {
-  var stepper = row.start()
+fn expect_stable_steps(row: Row, tick: F64? = none) {
+  var stepper = row.start(tick)
   for _ in 0..5 {
     before = stepper.snapshot().amounts
     step = stepper.step_toward(10.0) else return
@@ -66,6 +66,10 @@ fn expect_stable_steps(row: Row) {
 }
 
 test "no wave in any stretch outruns a step" (row: Row) { expect_stable_steps(row) }
+
+test "no tick lets a wave outrun a step" (row: Row) {
+  expect_stable_steps(row, tick: each(0.3, 1.0, 4.0) * row.crossing_time())
+}
 
 // A drawn row nearly always has a fast wave of its own, which hides any that a join starts.
 test "a join sets the step when the stretches themselves are level and slow" {

@@ -72,8 +72,8 @@ pub fn Setup.options(self) -> Options {
   Options { cell_width: @cell_width(), courant: F64(@courant) / 10.0, limiter: @limiter }
 }
 
-pub fn Setup.start(self, boundary: Boundary) -> Stepper {
-  Stepper(@amounts(), @law(), boundary, @options())
+pub fn Setup.start(self, boundary: Boundary, tick: F64? = none) -> Stepper {
+  Stepper(@amounts(), @law(), boundary, Options { ..@options(), tick })
 }
 
 pub fn Setup.stretch(self) -> Stretch {
@@ -122,11 +122,11 @@ pub fn Row.crossing_time(self) -> F64 {
   @setups().map(setup => setup.cell_width()).min() else panic("there's a stretch")
 }
 
-pub fn Row.start(self) -> Stepper {
+pub fn Row.start(self, tick: F64? = none) -> Stepper {
   var caps = List<Cap>()
   for join in 0..@join_count() {
     if @cap(join) is some(rate) { caps.push(Cap { join, rate }) }
   }
 
-  Stepper.of_row(@stretches(), @boundary(), @first.options(), caps)
+  Stepper.of_row(@stretches(), @boundary(), Options { ..@first.options(), tick }, caps)
 }
