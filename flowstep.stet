@@ -163,6 +163,9 @@ pub type Stepper {
   claim every method except [set_ends] { identical(@boundary, old @boundary) }
   claim every method except [set_cap] { identical(@joins, old @joins) }
 
+  // Only a step uses up a tick.
+  claim every method except [step_toward, advance_to] { @ticks == old @ticks }
+
   claim every method { may_follow(@ledger(), (old self).ledger(), old @boundary) }
   claim every method {
     counts_may_follow(@counts(), (old self).counts(), old @joins)
@@ -325,6 +328,8 @@ pub fn Stepper.step_toward(edit self, target: F64) -> Step? fails Problem {
     step.to <= target and (old self).steps_to(self, step)
   }
 
+  claim if succeeds and result is not none { (old self).keeps_to_tick(self, target) }
+
   check_time(target, @time)
   if target == @time { return none }
 
@@ -338,10 +343,16 @@ pub fn Stepper.step_toward(edit self, target: F64) -> Step? fails Problem {
     (step, flows) = plan.next_step(@row, @regimes, @joins, @boundary, @time, halfway)
   }
 
+  spec before = self
   if not @row.transfer(flows) { fail :too_many_units }
   @time = step.to
   @steps += 1
   if next_tick is some(next) and next.is_reached(step.to, target) { @ticks += 1 }
+
+  // These keep the search short, whichever laws a caller's program has.
+  proof ticks_are_kept(before, self, target)
+  prove before.flows_into(self, step)
+
   step
 }
 

@@ -76,6 +76,7 @@ spec fn Stepper.is_unstarted(self, boundary: Boundary, options: Options) -> Bool
     and @row.has_no_fractions()
     and @time == 0.0
     and @steps == 0
+    and @ticks == 0
     and identical(@boundary, boundary)
     and identical(@options, options)
 }
@@ -105,7 +106,7 @@ proof fn leads_on(start: Stepper, before: Stepper, after: Stepper, step: Step) {
   }
 }
 
-// Whether `step` is stable, starts at this run's time, and makes it into `after`.
+// Whether `step` is stable, misses no tick, starts at this run's time, and makes it into `after`.
 pub spec fn Stepper.steps_to(self, after: Stepper, step: Step) -> Bool {
   step.from == @time
     and step.from < step.to
@@ -116,6 +117,43 @@ pub spec fn Stepper.steps_to(self, after: Stepper, step: Step) -> Bool {
     and identical(after.joins, @joins)
     and plan.is_stable(step, @row, @regimes, @joins, @boundary)
     and @flows_into(after, step)
+    and @misses_no_tick(after)
+}
+
+// The nth tick falls at n times the tick's length.
+spec fn Stepper.next_tick_time(self, length: F64) -> F64 { F64(@ticks + 1) * length }
+
+spec fn Stepper.is_near_next_tick(self, time: F64, length: F64) -> Bool {
+  (time - @next_tick_time(length)).abs() <= length * 0.000001
+}
+
+// A step either ends before the next tick, or uses up just that one and ends within a millionth of
+// it.
+spec fn Stepper.misses_no_tick(self, after: Stepper) -> Bool {
+  opaque
+
+  length = @options.tick else return true
+  if after.ticks == @ticks { return after.time < @next_tick_time(length) }
+  after.ticks == @ticks + 1 and @is_near_next_tick(after.time, length)
+}
+
+// A step uses up the next tick if it ends on a target that stands in for it. With any other target,
+// it does so only by ending at exactly the tick's time.
+spec fn Stepper.keeps_to_tick(self, after: Stepper, target: F64) -> Bool {
+  length = @options.tick else return true
+  if @is_near_next_tick(target, length) { return after.time < target or after.ticks > @ticks }
+  (after.ticks > @ticks) == (after.time == @next_tick_time(length))
+}
+
+proof fn ticks_are_kept(before: Stepper, after: Stepper, target: F64) {
+  require target.is_finite()
+  require if before.options.tick is some(length) {
+    next = Tick { time: before.next_tick_time(length), leeway: 1e-6 * length }
+    after.time <= next.stop_toward(target)
+      and after.ticks == before.ticks + (if next.is_reached(after.time, target) { 1 } else { 0 })
+  }
+
+  claim before.misses_no_tick(after) and before.keeps_to_tick(after, target)
 }
 
 // Whether `after` has all that the laws, joins and ends move in `step`, down to the last fraction,
