@@ -1,7 +1,7 @@
-// Runs a million cells whose total is close to the largest Int, a small ring for many steps, and a
-// ring of a thousand stretches.
+// Runs a million cells whose total is close to the largest Int, a small ring for many steps, a
+// ring of a thousand stretches, and a million ticks.
 
-import flowstep { Law, Solution, Stretch }
+import flowstep { Law, Options, Solution, Stepper, Stretch }
 
 fn check(run: Solution, start: [Int]) {
   for snapshot in run.snapshots {
@@ -28,6 +28,15 @@ fn check_many_stretches() {
   }
 }
 
+fn check_many_ticks() {
+  var ring = Stepper([1600, 0, 0, 0], Law.drift(1.0), :ring, Options { tick: 0.1 })
+  while ring.step_toward(100_000.0) is some(step) {
+    if step.to != F64(ring.steps) * 0.1 { panic("a tick drifted") }
+  }
+
+  if ring.steps != 1_000_000 { panic("a tick was missed") }
+}
+
 fn main() {
   wide = List.filled_by(1_000_000, cell => if cell % 100 < 50 { 18_000_000_000_000 } else { 0 })
   check(flowstep.solve(wide, Law.traffic(1.0, 2e13), :ends(:feed(1e12), :open), [1.0, 4.0]), wide)
@@ -35,4 +44,5 @@ fn main() {
   small: List<Int> = [Int.max_value() - 7, 0, 0, 7, 0]
   check(flowstep.solve(small, Law.drift(-1.0), :ring, [0.5, 20_000.0]), small)
   check_many_stretches()
+  check_many_ticks()
 }
