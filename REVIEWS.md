@@ -1,5 +1,33 @@
 # Reviews
 
+## 2027-01-08, a second look at the same code (2a83caf)
+Two bugs, both wrong answers with no warning. The books still balance in each. The earlier review's bug and questions, below, are still open.
+
+### What I tried
+All of it ran from callers' projects, and looked where the review below didn't.
+- 800 runs in which many waves meet, on rings and between closed ends, some through a signal that changes. I compared them with a separate solver on finer cells, under ten laws.
+- Some 10,000 jumps against their exact solutions, with and without a tick. Each ran on two sizes of cell, to see whether its error shrinks. It did for traffic and for sediment, with exponents from 1.2 to 12.
+- Pumps of 1e30 to 1e300 beside a join, with their mirror images.
+- 20,000 drawn runs of one stretch, against the package as it was before ticks and before stretches. The answers were the same, and as fast. JavaScript and WebAssembly builds gave the same answers too, and so did a stepper that was copied partway.
+- The demo.
+
+### Bugs
+1. **With the limiter that's chosen for you, two shocks can stay merged as one, with the wrong height and speed.** Finer cells don't help. I saw it only under laws of a caller's own whose flux changes its curve more than once. Each input has one stretch, open ends and widths of 1, and its law has a `max_density` of 100 and its true slope as `wave_speed`. A table is straight between its (density, flux) points.
+   - Input A: the table (0, 0), (20, 20), (50, 5), (80, 20), (100, 0). Ten cells of 10 and then ten of 90, with `Options { tick: 0.5 }`, to time 40.
+     - Right answer: five cells of 10, ten of 50 and five of 90, but for smearing. The flux is least at 50, so the jump splits into shocks that move at -1/8 and 1/8, and 5 × 40 = 200 units cross the middle.
+     - What it did: nine cells of 10, then 20 and 80, then nine of 90. The jump stands still, and 390 units cross. With 1,000 cells a side, 39,990 cross by time 4,000, where 20,000 should. A `courant` of 0.5 in place of the tick does the same. With neither, 20,048 cross, so just adding a tick doubles the flow.
+   - Input B, with one crest and the default options: the table (0, 0), (20, 20), (40, 10), (90, 10), (100, 0). 1,000 cells of 15 and then 1,000 of 100, to time 3,000.
+     - Right answer: shocks move at -1/5 and -1/6, so the queue starts at cell 400, and cells 400 to 499 hold 40.
+     - What it did: there's one shock, at cell 470, and no cell holds 40.
+   - Input C, with a smooth law: the flux `0.3 * d * (1 - d/100) * (1 + 0.6 * sin(0.19 * d))`. 100 cells of 0 and then 100 of 80, with a tick of 0.5, to time 400.
+     - Right answer: some 40 cells of about 59 lie between the 0s and the 80s, as they do with no tick.
+     - What it did: there's one shock, from 0 to 80.
+   - Why it's a bug: NOTES.md's rule 6 says that a shock moves at the right speed, and README.md warns of a wrong height only under a limiter that's sharper than the chosen one. `limiter: :first_order` gets all three right.
+2. **A very strong pump loses part of its share to a join on its right** (minor). I saw it with a one-cell stretch of 1e10 units or more, and a pump of 1e45 or more, as one might pass to mean "draw everything".
+   - Input: `solve_row` with the stretches `[1_000_000_000_000]` and `[0]`, both under `Law.drift(1.0)`, with `:ends(:feed(-1e50), :closed)` and the time 0.5.
+   - Right answer: `[0, 0]`, with an outflow of 1,000,000,000,000. Rule 10 shares the cell in proportion "for pumps of any strength", and the join's share is 1e-26 of a unit. A pump of 1e30 gives that answer. With 1e50, nothing is left behind in the mirror image (rule 11), or if there's no join.
+   - What it did: `[0, 54210]`, with an outflow of 999,999,945,790. So the stronger pump gets less. From a cell of 1e18, a pump of 1e100 loses 5% to the join.
+
 ## 2027-01-08, after the tick (723c17a)
 One minor bug: a failure that gives the wrong reason. I found no lost unit, panic or stall, and no wrong answer outside the gaps that are listed below.
 
