@@ -92,7 +92,8 @@ fn Model.places(self, low: F64, high: F64) -> List<F64> {
   places.sorted()
 }
 
-// The default is minmod while the flux curves both ways, as seen at those places.
+// The default is first order while the flux changes its curve more than once, and minmod while it
+// does so once, as seen at those places.
 fn Model.limiter(self, boundary: Boundary) -> Limiter {
   if @setup.limiter is some(chosen) { return chosen }
   present = List.filled_by(@amounts.size + 2, cell => @density(boundary, cell - 1)).sorted()
@@ -109,6 +110,23 @@ fn Model.limiter(self, boundary: Boundary) -> Limiter {
     2.0 * ((far * fluxes[at] + near * fluxes[at + 2]) / (near + far) - fluxes[at + 1])
   })
 
+  steepest = List
+      .filled_by(places.size - 1, at => {
+        run = places[at + 1] - places[at]
+        if run == 0.0 { 0.0 } else { (fluxes[at + 1] - fluxes[at]).abs() / run }
+      })
+      .max()
+    else 0.0
+
+  var curves_up = List<Bool>()
+  for at, bend in bends {
+    too_little = (places[at + 2] - low) / 1e9 + 1e-6 / @setup.cell_width()
+    rounding = 1e-12 * max(steepest * places[at + 2], fluxes[at + 2].abs())
+    if bend.abs() > rounding + steepest * too_little { curves_up.push(bend > 0.0) }
+  }
+
+  curves_up.dedup()
+  if curves_up.size > 2 { return :first_order }
   curves_both_ways = bends.any(bend => bend > noise) and bends.any(bend => bend < -noise)
   if curves_both_ways { :minmod } else { :monotonized_central }
 }
