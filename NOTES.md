@@ -21,8 +21,9 @@
 15. Each stretch's books balance: its total is its starting total, plus what the counts and the ledger say came in at its two edges, minus what they say left, exactly.
 16. A join's flow depends only on the two cells beside it. It never passes more than the offer, the room or its cap, but for rounding, and nothing crosses a closed one. Unused allowance isn't saved up.
 17. A join's counts are the whole units that crossed it in each direction. They never fall, and they aren't in the ledger.
-18. A program that was written before there were stretches or ticks still builds, and gets the same answers, as fast. Only one that names every option, or every setting that can be refused, needs `tick` added.
+18. A program that was written before there were stretches or ticks still builds. If it names its limiter, or its flux changes its curve at most once, it gets the same answers, as fast. Only one that names every option, or every setting that can be refused, needs `tick` added.
 19. Ticks never drift. The nth falls at n times the tick's length, however long the run, and whatever times I asked for, or ends or caps I changed, before it.
+20. With the limiter left to the package, a jump nears its exact solution as the cells get finer, with any tick or courant, under any law whose features the samples can see. That outranks sharpness, where the flux changes its curve more than once.
 
 ## Other rules that a user would notice
 - Times must be finite, at least 0 and in order. They may repeat, and `solve` checks them all before it takes a step.
@@ -35,6 +36,7 @@
 - A unit crosses a face once half of it is due. A flow is measured to 2^-52 of a unit in each step.
 - A ring's ledger stays empty, and a ring can't be given ends.
 - What a pump couldn't draw isn't owed later.
+- A bend in the flux doesn't count toward choosing first order if it could be noise in my formula. That's about what the steepest slope adds over a millionth of a unit in a cell, plus a billionth of the present range.
 - The sign of a wave speed is ignored. If the flux shows that a jump moves faster than the law says, the step goes by the flux.
 - A flux or wave speed that isn't finite at or between the present densities fails the step. The steps before it stay taken. The problem names the density that the law was asked about, so never one above a stated `max_density`.
 - Under the built-in traffic and sediment laws, the flux is 0 above `max_density`, so an overfull cell drains only from its front. They have an answer at every density, so their `max_density` field is none, and a law that's made from one of them states none unless you add it.

@@ -3,8 +3,10 @@ pub type Limiter = first_order | minmod | van_leer | monotonized_central | super
 
 // The sharpest limiter that's safe by default. Where the flux inflects, a shock can have a fan
 // attached, and any limiter sharper than minmod may steepen that into a shock of the wrong height,
-// however fine the cells are (Kurganov, Petrova and Popov, 2007).
-pub fn Limiter.suited_to(flux_inflects: Bool) -> Limiter {
+// however fine the cells are (Kurganov, Petrova and Popov, 2007). If it inflects again, even minmod
+// can hold two shocks together as one. First order nears the exact solution under any flux.
+pub fn Limiter.suited_to(flux_inflects: Bool, inflects_again: Bool) -> Limiter {
+  if inflects_again { return :first_order }
   if flux_inflects { :minmod } else { :monotonized_central }
 }
 

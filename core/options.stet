@@ -8,8 +8,8 @@ pub data Options {
   // The part of a cell that the fastest wave may cross in one step, above 0 and at most 1.
   courant: F64 = 0.9,
 
-  // By default it's monotonized central, or minmod while the flux curves both ways over the
-  // densities that are present.
+  // By default it goes by how often the flux changes its curve over the densities that are present:
+  // monotonized central if it never does, minmod if it does once, and otherwise first order.
   limiter: Limiter? = none,
 
   // A step ends at each multiple of this time, and sooner too if the waves call for that.
