@@ -1,6 +1,7 @@
 // Runs whose tick is, on paper, just the longest stable step.
 
 import flowstep { Law, Options, Stepper }
+import ./setups { Edge, Row, Setup }
 
 const pulse: List<Int> = [1600, 0, 0, 0]
 
@@ -39,4 +40,104 @@ test "a longer tick is split into the longest stable steps" {
   var run = ring(1.0, Options { tick: 1.0 })
   for end in [0.9, 1.0, 1.9, 2.0] { expect run.step_toward(2.0)?.to == end }
   expect run.amounts() == [26, 236, 1102, 236]
+}
+
+// How a caller works out the times of its snapshots. Each way rounds differently.
+type Reckoning = in_ticks | in_snapshots | running_sum
+
+data Log { reckoning: Reckoning, ticks_apart: Int where 1 <= it <= 12 }
+
+fn expect_a_step_a_tick(take run: Stepper, log: Log) {
+  tick = run.options.tick else panic("this run has a tick")
+  interval = F64(log.ticks_apart) * tick
+  for snapshot in 1..=60 / log.ticks_apart {
+    time = match log.reckoning {
+      :in_ticks => F64(snapshot * log.ticks_apart) * tick
+      :in_snapshots => F64(snapshot) * interval
+      :running_sum => run.time + interval
+    }
+
+    while run.step_toward(time) is not none {
+      // A one-cell stretch at an open end can feed itself, and would soon outgrow the count.
+      if run.amounts().sum() > 1 << 60 { return }
+    }
+
+    expect run.steps == snapshot * log.ticks_apart
+  }
+}
+
+// The longest stable step on paper, if the law's fastest wave is present.
+fn full_tick(setup: Setup) -> F64 {
+  F64(setup.courant * setup.width) / (100.0 * setup.speed().abs())
+}
+
+test "a full tick takes one step, under any law and between any ends" (
+  setup: Setup,
+  ends: (Edge, Edge)?,
+  log: Log,
+) {
+  boundary = if ends is some((left, right)) {
+    flowstep.Boundary.ends(setup.end(left), setup.end(right))
+  } else {
+    :ring
+  }
+
+  expect_a_step_a_tick(setup.start(boundary, full_tick(setup)), log)
+}
+
+test "a tick that's full for the strictest stretch takes one step" (row: Row, log: Log) {
+  expect_a_step_a_tick(row.start(row.setups().map(full_tick).min()), log)
+}
+
+test "a tick may be full for the slow waves of a road that's close to capacity" {
+  cars = each(1..50)
+  options = Options { cell_width: 3.0, courant: 1.0, tick: 5.0 / F64(50 - cars) }
+  road = [3 * cars, 3 * cars, 150, 3 * cars]
+  run = Stepper(road, Law.traffic(30.0, 100.0), :ends(:open, :open), options)
+  expect_a_step_a_tick(run, Log { reckoning: :in_snapshots, ticks_apart: 3 })
+}
+
+test "times that are added up stay on their ticks for thousands of them" {
+  var run = cell_a_tick()
+  for _ in 0..1000 { run.advance_to(run.time + 0.3) }
+  expect run.steps == 3000
+}
+
+test "no step passes the limit at all, with no tick or with one that's really too long" (
+  setup: Setup,
+) {
+  drift = Setup { ..setup, shape: :drift }
+  tick = each(none, (1.0 + 1e-10) * full_tick(drift), 2.0 * full_tick(drift))
+  var run = drift.start(:ring, tick)
+  for number in 1..=40 {
+    while run.step_toward(F64(number) * (tick else full_tick(drift))) is some(step) {
+      expect (step.to - step.from) * drift.speed().abs() <= run.options.courant * drift.cell_width()
+    }
+  }
+}
+
+test "a tick that's barely too long is still split when the clock's rounding is larger than that" {
+  var run = ring(1.0, Options { courant: 1.0, tick: 1.0 + 1e-10 })
+  while run.step_toward(5000.0) is some(step) { expect step.to - step.from <= 1.0 }
+}
+
+test "a time that's further from a full tick than rounding doesn't stretch a step" {
+  (ticks, offset) = each((1, 1e-13), (100, 1e-11), (20_000, 2e-9))
+  var run = ring(1.0, Options { courant: 1.0, tick: 1.0 })
+  for time in [F64(ticks) + offset, F64(ticks + 2) - offset, F64(ticks + 4)] {
+    while run.step_toward(time) is some(step) { expect step.to - step.from <= 1.0 }
+  }
+}
+
+test "a full tick lets a front overshoot by no more than its steps pass the limit" (setup: Setup) {
+  whole_cells = Setup { ..setup, courant: 10 }
+  var run = whole_cells.start(:ring, full_tick(whole_cells))
+  start = run.amounts().sorted()
+  (low, high) = (start[0], start[start.size - 1])
+  var excess = 0.0
+  while run.steps < 100 and run.step_toward(1e9) is some(step) {
+    excess += max((step.to - step.from) * step.fastest_wave / setup.cell_width() - 1.0, 0.0)
+    allowed = 1 + Int(excess * F64(high - low))
+    expect run.amounts().all(amount => low - allowed <= amount <= high + allowed)
+  }
 }

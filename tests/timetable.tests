@@ -28,8 +28,14 @@ fn leaves_sliver(step: Step, time: F64, tick: F64) -> Bool {
 fn step_plainly(edit plain: Stepper, time: F64, tick: F64) -> Step? {
   var trial = copy plain
   step = try trial.step_toward(time)
+  if is_all_but_whole(step, time, tick) { return plain.step_toward(time) }
   halfway = step.from + (time - step.from) / 2.0
   plain.step_toward(if leaves_sliver(step, time, tick) { halfway } else { time })
+}
+
+// Whether rounding alone has kept a step from being a whole tick.
+fn is_all_but_whole(step: Step, stop: F64, tick: F64) -> Bool {
+  0.0 < stop - step.to <= 5e-11 * tick and (stop - step.from - tick).abs() <= 1e-13 * tick
 }
 
 // `change` is made to both runs at each requested time.
@@ -44,6 +50,18 @@ fn expect_agreement<E>(
   for at, time in times {
     for stop in timetable(times, tick).filter(due => plain.time < due <= time) {
       while step_plainly(edit plain, stop, tick) is some(step) {
+        // A run with no tick can't follow there, so a copy goes on with the timetable.
+        if is_all_but_whole(step, stop, tick) {
+          expect ticking.step_toward(time)?.to == stop
+          for cell, amount in plain.amounts() {
+            expect (ticking.amounts()[cell] - amount).abs()
+              <= 1 + plain.amounts().sum() / 10_000_000_000
+          }
+
+          plain = copy ticking
+          continue
+        }
+
         expect ticking.step_toward(time) == step
         expect ticking.row_snapshot() == plain.row_snapshot()
       }
@@ -66,6 +84,24 @@ test "a tick keeps to its timetable as the ends change" (
   expect_agreement(setup.start(ends, tick), setup.start(ends), requests, (edit run, at) => {
     run.set_ends(setup.end(edges[at]), setup.end(edges[7 - at]))
   })
+}
+
+test "a full tick keeps to its timetable, between times that stand in for ticks too" {
+  setup = Setup {
+    first: 100,
+    rest: [0, 0],
+    scale: 3,
+    shape: :drift,
+    runs_left: false,
+    width: each(1..=10),
+    courant: 7,
+    limiter: none,
+  }
+
+  nudges = each(-1, 0, 1)
+  requests = List.filled_by(6, at => Request { quarters: 4 * (at + 1), nudges })
+  (ticking, plain) = (setup.start(:ring, setup.cell_width()), setup.start(:ring))
+  expect_agreement(ticking, plain, requests, (edit _run, _at) => {})
 }
 
 test "a tick keeps to its timetable as a row's cap changes" (
