@@ -1,15 +1,15 @@
 # Notes
 
 ## Open questions about the spec
-- **What should a tick do that's longer than a stable step?** The ticket has the run step from each tick to the next, and SPEC.md has every step respect the stability limit. Rule 3 wins: the run takes the longest stable steps up to the tick, as it would up to a requested time, and still lands on it. It isn't refused, since waves can speed up partway through a run. A tick that's right at the limit can be over it by float rounding, and then gets a second, tiny step.
+None.
 
 ## Rules that must always hold
 1. Nothing is created or lost: the total equals the starting total plus inflow minus outflow, exactly.
 2. No cell ever goes negative.
-3. No step is longer than the fastest current wave allows. Each stretch's waves are measured against its own cell width.
+3. No step is longer than the fastest current wave allows. Each stretch's waves are measured against its own cell width. Only rule 21 lets a step pass that limit.
 4. Each snapshot is taken at exactly the time that I asked for.
 5. A flow of less than one unit a step still arrives, because its fractions are carried forward.
-6. A shock stays sharp, moves at the right speed and grows no wiggles beyond rounding, which is one unit until counts, in a cell or at a join, come near 10^15.
+6. A shock stays sharp, moves at the right speed and grows no wiggles beyond rounding, which is one unit until counts, in a cell or at a join, come near 10^15. Rule 21 adds to that.
 7. Each end's inflow and outflow are what crossed it in that direction. They never fall, and nothing crosses a closed end.
 8. A flow is cut only if the cell that it leaves would otherwise go negative.
 9. A run keeps the laws, widths and options that I passed. Only `set_ends` changes its ends, and only `set_cap` changes a cap. Neither changes anything else.
@@ -24,12 +24,14 @@
 18. A program that was written before there were stretches or ticks still builds. If it names its limiter, or its flux changes its curve at most once, it gets the same answers, as fast. Only one that names every option, or every setting that can be refused, needs `tick` added.
 19. Ticks never drift. The nth falls at n times the tick's length, however long the run, and whatever times I asked for, or ends or caps I changed, before it.
 20. With the limiter left to the package, a jump nears its exact solution as the cells get finer, with any tick or courant, under any law whose features the samples can see. That outranks sharpness, where the flux changes its curve more than once.
+21. A tick that equals the longest stable step on paper takes one step, also when I ask for snapshots at ticks. For this alone, rules 3 and 6 give way by the float rounding that README.md states. A tick that's really too long is split into the longest stable steps, and isn't refused.
 
 ## Other rules that a user would notice
 - Times must be finite, at least 0 and in order. They may repeat, and `solve` checks them all before it takes a step.
 - A requested time ends a step, so asking for more snapshots can change the later ones slightly.
 - Rule 4 outranks "no slivers". If I ask for two times near one tick, the first stands in for it, and a tiny step reaches the second. Once a stepper has landed on a tick, a time just after it takes a tiny step too, and one just before it has passed.
 - If a stable step would reach a tick but not the later time that stands in for it, the run aims halfway to that time instead, so that no sliver is left.
+- Rule 3 outranks "no slivers" too. If a tick is at the limit, a time that stands in for it but is further off than rounding can cost a tiny step. So can a tick that's a whole number of stable steps.
 - There's no limit on the number of steps, however short the tick. With no tick, no waves and no flux, one step goes straight to the requested time.
 - However slow the waves are, a step is cut short before the law's flux would carry more than 2^48 units, or one and a half times the fullest cell if that's more. So a road at capacity takes more than one step to reach a very distant time.
 - The total, the whole inflow, the whole outflow, each count at a join, a cell's worth of a reservoir and one step's flow across a face must each fit in an Int, or the step fails. A pump may ask for any amount, since only what it gets is counted.

@@ -4,6 +4,7 @@ import ./boundary { Boundary }
 import ./cells { Cells, Span }
 import ./clock
 import ./law { Law }
+import ./options { Options }
 import ./problem { Problem }
 import ./stretch { Regime }
 import ./survey
@@ -34,27 +35,36 @@ pub spec fn is_stable(
     and current.covers(row, span, boundary, options.cell_width)
     and any speed: F64 {
       speed <= step.fastest_wave
-        and allows_for(step.to - step.from, speed, current, regime)
+        and allows_for(step.from, step.to, speed, current, regime)
         and waves.is_speed_limit(speed, row, span, law, boundary, options.cell_width)
         and survey.is_limit_between(speed, law, current.low, current.high)
     }
 }
 
-// Whether a step of this length allows for `speed`, and no wave that's present or that an end leads
-// to is faster.
-spec fn allows_for(duration: F64, speed: F64, current: Waves, regime: Regime) -> Bool {
+// The stability limit: a wave at `speed` crosses no more than `courant` of a cell. Or else the run
+// has a tick that keeps to that, and the step is no longer than the tick, both but for rounding.
+spec fn is_within_limit(from: F64, to: F64, speed: F64, options: Options) -> Bool {
+  limit = options.courant * options.cell_width
+  (to - from) * speed <= limit
+    or (options.tick is some(tick)
+      and tick * speed - limit <= 5e-11 * limit
+      and to - from <= tick + (1e-15 * to + min(1e-16 * to * (to / tick), 1e-9 * tick)))
+}
+
+// Whether a step allows for `speed`, and no wave that's present or that an end leads to is faster.
+spec fn allows_for(from: F64, to: F64, speed: F64, current: Waves, regime: Regime) -> Bool {
   opaque
 
-  (low, high) = current.range_after(duration)
-  duration * speed <= regime.options.courant * regime.options.cell_width
+  (low, high) = current.range_after(to - from)
+  is_within_limit(from, to, speed, regime.options)
     and current.fastest <= speed
     and is_limit_beyond(speed, current, regime.law, 1.0 / regime.options.cell_width, low, high)
 }
 
 // Whether a step allows for a stretch's waves, none of which is faster than `fastest`.
-pub spec fn suits(duration: F64, fastest: F64, current: Waves, regime: Regime) -> Bool {
+pub spec fn suits(from: F64, to: F64, fastest: F64, current: Waves, regime: Regime) -> Bool {
   any speed: F64 {
-    speed <= fastest and allows_for(duration, speed, current, regime)
+    speed <= fastest and allows_for(from, to, speed, current, regime)
   }
 }
 
@@ -62,7 +72,7 @@ pub spec fn suits_all(step: Step, current: [Waves], regimes: [Regime]) -> Bool {
   current.size == regimes.size
     and allows_for_fastest(step, regimes)
     and every at, regime in regimes {
-      suits(step.to - step.from, step.fastest_wave, current[at], regime)
+      suits(step.from, step.to, step.fastest_wave, current[at], regime)
     }
 }
 
@@ -84,14 +94,14 @@ pub proof fn is_stable_if_suited(
   current: Waves,
 ) {
   require row.has(span), current.are_of(row, span, regime.law, boundary, regime.options)
-  require suits(step.to - step.from, step.fastest_wave, current, regime)
+  require suits(step.from, step.to, step.fastest_wave, current, regime)
   claim is_stable(step, row, span, regime, boundary)
 }
 
 // Whether the wave that a step reports is one that it allows for, in some stretch.
 pub spec fn allows_for_fastest(step: Step, regimes: [Regime]) -> Bool {
   any regime in regimes {
-    (step.to - step.from) * step.fastest_wave <= regime.options.courant * regime.options.cell_width
+    is_within_limit(step.from, step.to, step.fastest_wave, regime.options)
   }
 }
 
@@ -174,6 +184,7 @@ pub fn longest_step(current: [Waves], regimes: [Regime], from: F64, target: F64)
     invariant if at == 0 { identical(to, target) } else { from < to <= target }
 
     speed = max(current[at].fastest, speed_for_precision(current[at], regime.options.cell_width))
+    if from < to and regime.allows(from, to, speed) { continue }
     to = clock.step_end(from, to, speed, regime.reach()) else fail :step_too_short(from)
   }
 
@@ -201,7 +212,7 @@ fn try_step(current: [Waves], regimes: [Regime], from: F64, to: F64) -> Trial fa
   for at, regime in regimes {
     invariant fastest_wave >= 0.0
     invariant if sooner is none {
-      every done in 0..at { suits(to - from, fastest_wave, current[done], regimes[done]) }
+      every done in 0..at { suits(from, to, fastest_wave, current[done], regimes[done]) }
     }
 
     invariant if at == 0 {
@@ -210,8 +221,8 @@ fn try_step(current: [Waves], regimes: [Regime], from: F64, to: F64) -> Trial fa
       allows_for_fastest(Step { from, to, fastest_wave }, regimes)
     }
 
-    speed = fastest_during(current[at], regime, to - from)
-    if (to - from) * speed <= regime.reach() {
+    speed = fastest_during(current[at], regime, from, to)
+    if regime.allows(from, to, speed) {
       if speed >= fastest_wave { fastest_wave = speed }
     } else {
       sooner = min(sooner else to, shortened(from, to, speed, regime.reach()))
@@ -221,19 +232,19 @@ fn try_step(current: [Waves], regimes: [Regime], from: F64, to: F64) -> Trial fa
   if sooner is some(end) { :too_long(end) } else { :stable(Step { from, to, fastest_wave }) }
 }
 
-fn fastest_during(current: Waves, regime: Regime, duration: F64) -> F64 fails Problem {
-  proved require regime.options.is_valid(), duration > 0.0
-  claim if succeeds and duration * result <= regime.reach() {
-    result >= 0.0 and allows_for(duration, result, current, regime)
+fn fastest_during(current: Waves, regime: Regime, from: F64, to: F64) -> F64 fails Problem {
+  proved require regime.options.is_valid(), from < to
+  claim if succeeds and regime.allows(from, to, result) {
+    result >= 0.0 and allows_for(from, to, result, current, regime)
   }
 
-  started = fastest_started(current, regime.law, regime.unit(), duration)
+  started = fastest_started(current, regime.law, regime.unit(), to - from)
   speed = max(current.fastest, started)
-  prove if duration * speed <= regime.reach() { started < F64.infinity() and started <= speed }
+  prove if regime.allows(from, to, speed) { started < F64.infinity() and started <= speed }
 
   // This keeps the search short, whichever laws a caller's program has.
-  prove if duration * speed <= regime.reach() { allows_for(duration, speed, current, regime) } by {
-    (low, high) = current.range_after(duration)
+  prove if regime.allows(from, to, speed) { allows_for(from, to, speed, current, regime) } by {
+    (low, high) = current.range_after(to - from)
     faster_is_limit_too(started, speed, current, regime.law, regime.unit(), low, high)
   }
 
