@@ -1,7 +1,8 @@
 // A cell that's drawn on from both sides, and hasn't enough, favors neither.
 
-import flowstep { Boundary, Crossings, End, Law, Options, Stepper }
+import flowstep { Boundary, Crossings, End, JoinCount, Law, Options, Stepper }
 import ./setups { Edge, Setup }
+import ./stretches { pipe }
 
 // The cells at `time`, and what has gone out at the left and at the right.
 fn drained(amounts: [Int], speed: F64, ends: Boundary, time: F64) -> (List<Int>, Int, Int) {
@@ -127,4 +128,14 @@ test "a run and its mirror image agree, beside a pump of any strength" (
 ) {
   pump = End.feed(-setup.density(1) * F64(1.5).powi(strength))
   expect_mirrored(setup, :ends(pump, setup.end(other)))
+}
+
+test "a very strong pump leaves nothing to a join, on either side" {
+  (held, rate) = each((1_000_000_000_000, 1e50), (1_000_000_000_000_000_000, 1e100))
+  east = Stepper.of_row([pipe([held], 1.0), pipe([0], 1.0)], :ends(:feed(-rate), :closed))
+  west = Stepper.of_row([pipe([0], -1.0), pipe([held], -1.0)], :ends(:closed, :feed(-rate)))
+  var (run, pump_is_left) = each((east, true), (west, false))
+  run.advance_to(0.5)
+  expect run.amounts() == [0, 0] and run.counts() == [JoinCount {}]
+  expect (if pump_is_left { run.ledger().left } else { run.ledger().right }).outflow == held
 }
