@@ -183,4 +183,8 @@ proof fn feeds_agree(
   require right_edges is :ends(:feed(fed), _) and identical(fed, rate)
   require obey_ends(left, left_edges, duration), obey_ends(right, right_edges, duration)
   claim sides_agree(last_of(left), right[0], rate * duration)
+
+  // Only the stretch that gives can know a join's share of a drained cell, so its flow must stand.
+  claim agreed(last_of(left), right[0])
+    == (if rate * duration > 0.0 { last_of(left) } else { right[0] })
 }

@@ -139,3 +139,35 @@ test "a very strong pump leaves nothing to a join, on either side" {
   expect run.amounts() == [0, 0] and run.counts() == [JoinCount {}]
   expect (if pump_is_left { run.ledger().left } else { run.ledger().right }).outflow == held
 }
+
+// The pump's rate is 2 to the power of `strength`, and the cell holds `digits` digits.
+data PumpAndJoin {
+  lead: Int where 1 <= it <= 9,
+  digits: Int where 1 <= it <= 19,
+  strength: Int where 0 <= it <= 1023,
+  is_capped: Bool,
+}
+
+test "a pump of any strength and a join share by what they ask for, on either side" (
+  case: PumpAndJoin,
+) {
+  held = case.lead * 10.pow(case.digits - 1)
+  pump = F64(2.0).powi(case.strength)
+  way = each(1.0, -1.0)
+  (near, far) = (pipe([held], way), pipe([0, 0], way))
+  var run = if way > 0.0 {
+    Stepper.of_row([near, far], :ends(:feed(-pump), :closed))
+  } else {
+    Stepper.of_row([far, near], :ends(:closed, :feed(-pump)))
+  }
+
+  join = if case.is_capped { F64(held) / 8.0 } else { F64(held) }
+  if case.is_capped { run.set_cap(0, join) }
+  run.advance_to(0.5)
+
+  per_rate = min(0.5, F64(held) / (pump + join))
+  crossed = run.counts()[0].rightward + run.counts()[0].leftward
+  for (got, due) in [(run.ledger().outflow(), pump * per_rate), (crossed, join * per_rate)] {
+    expect (F64(got) - due).abs() <= 0.501 + 1e-15 * due
+  }
+}
