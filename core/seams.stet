@@ -103,9 +103,9 @@ pub fn splice(row: Cells, take parts: List<List<Flow>>) -> List<Flow> {
 }
 
 // A join's flow, given what the stretches on its left and right make of it. They differ only if the
-// giving one has scaled it down to share with a pump, so that's the one that counts.
+// giving one has scaled it down to share with a pump, so the smaller one counts, even if it's 0.
 fn agreed(left: Flow, right: Flow) -> Flow {
-  if left > 0 { left } else { right }
+  if left.abs() < right.abs() { left } else { right }
 }
 
 // Whether a flow goes the way of these units, and is no more than they are.
