@@ -1,0 +1,25 @@
+// A run that has to stop says why.
+
+import flowstep { Boundary, Cap, Law, Options, Stepper }
+import ./stretches { pipe }
+
+test "a feed that outgrows the count is too many units, and the steps before it stay taken" {
+  ends = each(Boundary.ends(:feed(1e12), :closed), :ends(:closed, :feed(1e12)))
+  var tank = Stepper([0], Law.drift(0.0), ends)
+  tank.advance_to(9e6)
+  expect tank.amounts() == [9_000_000_000_000_000_000]
+  expect tank.advance_to(1e8) fails :too_many_units
+  expect tank.time > 9.2e6 and tank.amounts() == [tank.ledger().inflow()]
+}
+
+test "a cell that feeds itself through an open end ends with too many units" {
+  row = [pipe([20], 1.0), pipe([20, 20, 20], 1.0)]
+  var run = Stepper.of_row(row, :ends(:open, :open), caps: [Cap { join: 0, rate: 0.0 }])
+  expect run.advance_to(100.0) fails :too_many_units
+}
+
+test "a wave that's too fast for the clock is still a step that's too short" {
+  var ring = Stepper([0, 0], Law.drift(1e200), :ring, Options { cell_width: 1e-200 })
+  expect ring.advance_to(1.0) fails :step_too_short(_)
+  expect ring.time == 0.0
+}
