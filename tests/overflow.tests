@@ -1,6 +1,7 @@
 // A run that has to stop says why.
 
-import flowstep { Boundary, Cap, Law, Options, Stepper }
+import flowstep { Boundary, Cap, End, Law, Options, Stepper }
+import ./setups { Edge, Row }
 import ./stretches { pipe }
 
 test "a feed that outgrows the count is too many units, and the steps before it stay taken" {
@@ -22,4 +23,25 @@ test "a wave that's too fast for the clock is still a step that's too short" {
   var ring = Stepper([0, 0], Law.drift(1e200), :ring, Options { cell_width: 1e-200 })
   expect ring.advance_to(1.0) fails :step_too_short(_)
   expect ring.time == 0.0
+}
+
+// A feed that brings more than can be counted in from a few steps down to a tiny part of one.
+data Flood { strength: Int where 0 <= it <= 400, is_left: Bool, other: Edge, has_tick: Bool }
+
+test "whatever a flood pours into, it ends with too many units" (row: Row, flood: Flood) {
+  set_time_limit(120s)
+  calm = Row { ..row, ends: (flood.other, flood.other) }
+  tick = if flood.has_tick { 0.3 * row.crossing_time() } else { none }
+  var run = if each(false, true) {
+    calm.start(tick)
+  } else {
+    row.first.start(calm.boundary(), tick)
+  }
+
+  run.advance_to(each(0.0, row.crossing_time()))
+
+  feed = End.feed(2e18 * F64(1.1).powi(flood.strength) / row.crossing_time())
+  other = row.first.end(flood.other)
+  if flood.is_left { run.set_ends(feed, other) } else { run.set_ends(other, feed) }
+  expect run.advance_to(6.0 * row.crossing_time()) fails :too_many_units
 }

@@ -29,11 +29,11 @@ pub fn Setup.slack(self) -> Int {
 
 // This has several crests and troughs, and flows both ways.
 fn ripple_flux(density: F64, speed: F64, full: F64) -> F64 {
-  speed * full / 15.0 * (15.0 * density / full).sin()
+  speed * full / 15.0 * (15.0 * density / full).sin_full_range()
 }
 
 fn ripple_speed(density: F64, speed: F64, full: F64) -> F64 {
-  speed * (15.0 * density / full).cos()
+  speed * (15.0 * density / full).cos_full_range()
 }
 
 // Under each of these laws, no wave is faster than this.
