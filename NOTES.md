@@ -25,6 +25,7 @@ None.
 19. Ticks never drift. The nth falls at n times the tick's length, however long the run, and whatever times I asked for, or ends or caps I changed, before it.
 20. With the limiter left to the package, a jump nears its exact solution as the cells get finer, with any tick or courant, under any law whose features the samples can see. That outranks sharpness, where the flux changes its curve more than once.
 21. A tick that equals the longest stable step on paper takes one step, also when I ask for snapshots at ticks. For this alone, rules 3 and 6 give way by the float rounding that README.md states. A tick that's really too long is split into the longest stable steps, and isn't refused.
+22. A run that stops because a count would outgrow an Int says that there are too many units. The steps before it stay taken.
 
 ## Other rules that a user would notice
 - Times must be finite, at least 0 and in order. They may repeat, and `solve` checks them all before it takes a step.
@@ -34,7 +35,7 @@ None.
 - Rule 3 outranks "no slivers" too. If a tick is at the limit, a time that stands in for it but is further off than rounding can cost a tiny step. So can a tick that's a whole number of stable steps.
 - There's no limit on the number of steps, however short the tick. With no tick, no waves and no flux, one step goes straight to the requested time.
 - However slow the waves are, a step is cut short before the law's flux would carry more than 2^48 units, or one and a half times the fullest cell if that's more. So a road at capacity takes more than one step to reach a very distant time.
-- The total, the whole inflow, the whole outflow, each count at a join, a cell's worth of a reservoir and one step's flow across a face must each fit in an Int, or the step fails. A pump may ask for any amount, since only what it gets is counted.
+- The total, the whole inflow, the whole outflow, each count at a join, a cell's worth of a reservoir and one step's flow across a face must each fit in an Int, or the step fails with too many units. So does a feed that takes a density past the largest float. A pump may ask for any amount, since only what it gets is counted.
 - A unit crosses a face once half of it is due. A flow is measured to 2^-52 of a unit in each step.
 - A ring's ledger stays empty, and a ring can't be given ends.
 - What a pump couldn't draw isn't owed later.

@@ -225,7 +225,14 @@ fn try_step(current: [Waves], regimes: [Regime], from: F64, to: F64) -> Trial fa
     if regime.allows(from, to, speed) {
       if speed >= fastest_wave { fastest_wave = speed }
     } else {
-      sooner = min(sooner else to, shortened(from, to, speed, regime.reach()))
+      end = shortened(from, to, speed, regime.reach()) else {
+        // The clock has no shorter step, so whatever rules this one out stops the run.
+        (_, high) = current[at].range_after(to - from)
+        if not is_countable(high, regime.unit()) { fail :too_many_units }
+        fail :step_too_short(from)
+      }
+
+      sooner = min(sooner else to, end)
     }
   }
 
@@ -252,10 +259,10 @@ fn fastest_during(current: Waves, regime: Regime, from: F64, to: F64) -> F64 fai
 }
 
 // A step that's far too long starts waves that a stable one never would, so it's at most halved.
-fn shortened(from: F64, to: F64, speed: F64, reach: F64) -> F64 fails Problem {
-  claim if succeeds { from < result <= to }
+fn shortened(from: F64, to: F64, speed: F64, reach: F64) -> F64? {
+  claim if result is some(end) { from < end <= to }
 
-  half = clock.step_end(from, to, 2.0, to - from) else fail :step_too_short(from)
+  half = try clock.step_end(from, to, 2.0, to - from)
   max(clock.step_end(from, to, speed, reach) else half, half)
 }
 
@@ -282,7 +289,7 @@ fn fastest_started(current: Waves, law: Law, unit: F64, duration: F64) -> F64 fa
   if current.high / unit > F64(Int.max_value()) { fail :too_many_units }
 
   (low, high) = current.range_after(duration)
-  if not (high / unit <= F64(Int.max_value())) { return F64.infinity() }
+  if not is_countable(high, unit) { return F64.infinity() }
 
   fastest_beyond(current, law, unit, low, high) catch problem {
     // If the law gives out this close to the present range, no shorter step will get past that.
@@ -290,6 +297,8 @@ fn fastest_started(current: Waves, law: Law, unit: F64, duration: F64) -> F64 fa
     F64.infinity()
   }
 }
+
+fn is_countable(density: F64, unit: F64) -> Bool { density / unit <= F64(Int.max_value()) }
 
 fn fastest_beyond(current: Waves, law: Law, unit: F64, low: F64, high: F64) -> F64 fails Problem {
   claim if succeeds {
