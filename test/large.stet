@@ -1,5 +1,5 @@
 // Runs a million cells whose total is close to the largest Int, a small ring for many steps, a
-// ring of a thousand stretches, and a million ticks.
+// ring of a thousand stretches, and a million ticks, both short of the stability limit and at it.
 
 import flowstep { Law, Options, Solution, Stepper, Stretch }
 
@@ -28,8 +28,8 @@ fn check_many_stretches() {
   }
 }
 
-fn check_many_ticks() {
-  var ring = Stepper([1600, 0, 0, 0], Law.drift(1.0), :ring, Options { tick: 0.1 })
+fn check_many_ticks(options: Options) {
+  var ring = Stepper([1600, 0, 0, 0], Law.drift(1.0), :ring, options)
   while ring.step_toward(100_000.0) is some(step) {
     if step.to != F64(ring.steps) * 0.1 { panic("a tick drifted") }
   }
@@ -44,5 +44,6 @@ fn main() {
   small: List<Int> = [Int.max_value() - 7, 0, 0, 7, 0]
   check(flowstep.solve(small, Law.drift(-1.0), :ring, [0.5, 20_000.0]), small)
   check_many_stretches()
-  check_many_ticks()
+  check_many_ticks(Options { tick: 0.1 })
+  check_many_ticks(Options { cell_width: 0.1, courant: 1.0, tick: 0.1 })
 }
