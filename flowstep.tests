@@ -76,6 +76,23 @@ test "a time that has passed or isn't finite is refused" {
   expect pipe.time == 2.0
 }
 
+fn message_of(call: fn() fails Problem) -> Text? {
+  call() catch refusal { return "{refusal}" }
+  none
+}
+
+test "problems read as sentences" {
+  law = Law.drift(1e200)
+  expect message_of(() => { _ = Stepper([], law, :ring) }) == "there must be at least one cell"
+  expect message_of(() => { _ = Stepper([0, -1], law, :ring) }) == "cell 1 has a negative amount"
+
+  var ring = Stepper([0, 0], law, :ring, Options { cell_width: 1e-200 })
+  expect message_of(() => ring.set_ends(:open, :open)) == "a ring has no ends to set"
+  expect message_of(() => ring.advance_to(-1.0)) == "time -1 isn't finite, or has already passed"
+  expect message_of(() => ring.advance_to(1.0))
+    == "at time 0, a stable step is too short to move the clock"
+}
+
 test "a step that would overflow the count fails, and changes nothing" {
   var pipe = Stepper([0, 0], Law.drift(1.0), :ends(:reservoir(6e18), :open), whole_cells)
   expect pipe.advance_to(5.0) fails :too_many_units

@@ -2,6 +2,7 @@
 
 import flowstep { Law, Options, Stepper }
 import ./setups { Edge, Row, Setup }
+import ./stretches { pipe, rightward }
 
 const pulse: List<Int> = [1600, 0, 0, 0]
 
@@ -27,6 +28,22 @@ test "it still takes one step a tick late in a long run" {
   var run = cell_a_tick()
   run.advance_to(10_000.0)
   expect run.steps == 100_000 and run.amounts() == pulse
+}
+
+test "a tick may be full in two stretches at once, through a signal" {
+  row = [pipe([1600, 0], 30.0, cell_width: 3.0), pipe([0, 0], 3.0, cell_width: 0.3)]
+  var run = Stepper.of_row(row, :ring, Options { courant: 1.0, tick: 0.1 })
+  run.advance_to(0.3)
+  expect run.amounts() == [0, 0, 0, 1600] and run.steps == 3
+
+  run.set_cap(1, 0.0)
+  run.advance_to(0.6)
+  expect run.amounts() == [0, 0, 0, 1600] and run.steps == 6
+
+  run.set_cap(1, none)
+  run.advance_to(0.8)
+  expect run.amounts() == [0, 1600, 0, 0] and run.steps == 8
+  expect run.counts() == rightward([1600, 1600])
 }
 
 test "a tick may be just the default courant's step, but not a billionth longer" {

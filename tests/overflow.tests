@@ -13,6 +13,12 @@ test "a feed that outgrows the count is too many units, and the steps before it 
   expect tank.time > 9.2e6 and tank.amounts() == [tank.ledger().inflow()]
 }
 
+test "a density that outgrows a float is too many units" {
+  ends = each(Boundary.ends(:feed(1e12), :closed), :ends(:closed, :feed(1e12)))
+  var run = Stepper([0], Law.drift(0.0), ends, Options { cell_width: 1e-300 })
+  expect run.advance_to(1.0) fails :too_many_units
+}
+
 test "a cell that feeds itself through an open end ends with too many units" {
   row = [pipe([20], 1.0), pipe([20, 20, 20], 1.0)]
   var run = Stepper.of_row(row, :ends(:open, :open), caps: [Cap { join: 0, rate: 0.0 }])

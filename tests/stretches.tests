@@ -1,6 +1,8 @@
 // Rows of several stretches, in cases whose answers are known.
 
-import flowstep { Boundary, JoinCount, Law, Ledger, Options, RowSnapshot, Stepper, Stretch }
+import flowstep {
+  Boundary, JoinCount, Law, Ledger, Options, Problem, RowSnapshot, Stepper, Stretch,
+}
 
 const tank = Boundary.ends(:closed, :closed)
 
@@ -61,6 +63,16 @@ test "a stretch that gives no width takes the options'" {
   row = [pipe([1], 1.0, cell_width: 8.0), pipe([1], 1.0)]
   var dye = Stepper.of_row(row, :ring, Options { cell_width: 4.0, courant: 0.5 })
   expect dye.step_toward(100.0)?.to == 2.0
+}
+
+test "a row keeps the options that were passed, though every stretch has its own width" {
+  row = [pipe([1], 2.0, cell_width: 4.0), pipe([1], 1.0, cell_width: 4.0)]
+  dye = Stepper.of_row(row, :ring)
+  expect dye.law.flux(3.0) == 6.0 and dye.options.cell_width == 1.0
+
+  no_width = Options { cell_width: 0.0 }
+  expect Stepper.of_row(row, :ring, no_width) fails Problem.bad_setting(:cell_width)
+  expect "{Problem.bad_setting(:cell_width)}" == "cell_width must be finite and above 0"
 }
 
 fn triangle_flux(density: F64, is_strict: Bool) -> F64 {
