@@ -1,3 +1,5 @@
+import ./curve { Inflections }
+
 // How much of a slope to trust, from the most smearing to the most steepening.
 pub type Limiter = first_order | minmod | van_leer | monotonized_central | superbee
 
@@ -5,9 +7,17 @@ pub type Limiter = first_order | minmod | van_leer | monotonized_central | super
 // attached, and any limiter sharper than minmod may steepen that into a shock of the wrong height,
 // however fine the cells are (Kurganov, Petrova and Popov, 2007). If it inflects again, even minmod
 // can hold two shocks together as one. First order nears the exact solution under any flux.
+pub fn default_for(inflections: Inflections) -> Limiter {
+  match inflections {
+    :zero => :monotonized_central
+    :one => :minmod
+    :several => :first_order
+  }
+}
+
+// The package has no use for this. It stays because a caller's program can name it.
 pub fn Limiter.suited_to(flux_inflects: Bool, inflects_again: Bool) -> Limiter {
-  if inflects_again { return :first_order }
-  if flux_inflects { :minmod } else { :monotonized_central }
+  default_for(if inflects_again { :several } else if flux_inflects { :one } else { :zero })
 }
 
 // Limits the slope at a face by the one upwind of it. The result is 0 at a peak or a dip, and is

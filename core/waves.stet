@@ -248,12 +248,11 @@ pub fn Waves.new(row: Cells, span: Span, law: Law, boundary: Boundary, options: 
 
   fastest_inside = max(survey.fastest_between(law, low, high, unit), fastest_jump)
   fastest = max(fastest_at(law, densities), fastest_inside)
-  limiter = options.limiter else Limiter.suited_to(surveyed.inflects, surveyed.inflects_again)
   Waves {
     faces,
     forced_cells,
     is_ring: boundary is :ring,
-    limiter,
+    limiter: options.limiter else limiter.default_for(surveyed.inflections),
     cell_width,
     low,
     high,

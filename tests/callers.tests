@@ -1,6 +1,7 @@
-// Code as a caller may have written it, which a new field or case would stop from building.
+// Code as a caller may have written it, which a new field, case or signature would stop from
+// building.
 
-import flowstep { Law, Ledger, Options, Problem, Snapshot, Solution }
+import flowstep { Law, Ledger, Limiter, Options, Problem, Snapshot, Solution }
 
 test "a pattern can name every field of the options, a solution and a snapshot" {
   Options { cell_width, courant, limiter, tick: _ } = Options {}
@@ -21,4 +22,10 @@ fn is_bad_input(problem: Problem) -> Bool {
 
 test "a match can name every problem" {
   expect is_bad_input(:no_cells) and not is_bad_input(:too_many_units)
+}
+
+test "a caller can ask which limiter suits a flux" {
+  expect Limiter.suited_to(false, false) is :monotonized_central
+  expect Limiter.suited_to(true, false) is :minmod
+  expect Limiter.suited_to(each(false, true), true) is :first_order
 }
