@@ -5,7 +5,7 @@ pub module
 part promises
 
 import ./core/boundary as boundaries
-import ./core/cells { Cells }
+import ./core/cells { Cells, Flow }
 import ./core/join as joining { Join }
 import ./core/law as laws
 import ./core/limiter as limiters
@@ -319,8 +319,8 @@ pub fn Stepper.set_cap(edit self, join: Int, rate: F64?) fails CapProblem {
 }
 
 // Takes the longest stable step that doesn't pass `target` or the next tick, or returns none if
-// `target` is the time already. A target within a millionth of a tick stands in for that tick. A
-// failure changes nothing.
+// `target` is the time already. A target within a millionth of a tick stands in for that tick, and
+// a step that would end between the two goes at most halfway instead. A failure changes nothing.
 pub fn Stepper.step_toward(edit self, target: F64) -> Step? fails Problem {
   claim if fails or result is none { identical(self, old self) }
   claim if succeeds and result is none { @time == target }
@@ -333,27 +333,32 @@ pub fn Stepper.step_toward(edit self, target: F64) -> Step? fails Problem {
   check_time(target, @time)
   if target == @time { return none }
 
-  next_tick = @options.tick.map(length => Tick.nth(@ticks + 1, length))
-  stop = if next_tick is some(next) { next.stop_toward(target) } else { target }
-  var (step, flows) = plan.next_step(@row, @regimes, @joins, @boundary, @time, stop)
-
-  // Ending between a tick and the time that stands in for it would leave a sliver of a step.
-  if next_tick is some(next) and next.time <= step.to < stop {
-    halfway = min(@time + (stop - @time) / 2.0, step.to)
-    (step, flows) = plan.next_step(@row, @regimes, @joins, @boundary, @time, halfway)
-  }
+  next_tick = Tick.nth(@ticks + 1, @options.tick)
+  (step, flows) = @plan_step(target, next_tick)
 
   spec before = self
   if not @row.transfer(flows) { fail :too_many_units }
   @time = step.to
   @steps += 1
-  if next_tick is some(next) and next.is_reached(step.to, target) { @ticks += 1 }
+  if next_tick.is_reached(step.to, target) { @ticks += 1 }
 
   // These keep the search short, whichever laws a caller's program has.
   proof ticks_are_kept(before, self, target)
   prove before.flows_into(self, step)
 
   step
+}
+
+// A step that ends between a tick and the later time that stands in for it would leave a sliver of
+// a step after it. So that one is planned again, to go at most halfway.
+fn Stepper.plan_step(self, target: F64, next_tick: Tick) -> (Step, List<Flow>) fails Problem {
+  stop = next_tick.stop_toward(target)
+  (step, flows) = plan.next_step(@row, @regimes, @joins, @boundary, @time, stop)
+  leaves_sliver = next_tick.time <= step.to < stop
+  if not leaves_sliver { return (step, flows) }
+
+  halfway = min(@time + (stop - @time) / 2.0, step.to)
+  plan.next_step(@row, @regimes, @joins, @boundary, @time, halfway)
 }
 
 // Steps until the time is exactly `target`. After a failure, the steps before it stay taken.

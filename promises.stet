@@ -160,7 +160,7 @@ proof fn ticks_are_kept(before: Stepper, after: Stepper, target: F64) {
 // but for what an emptied cell couldn't give. Its ledger and counts have what crossed each end and
 // join in each direction.
 pub spec fn Stepper.flows_into(self, after: Stepper, step: Step) -> Bool {
-  any wanted: List<cells.Flow> {
+  any wanted: List<Flow> {
     plan.calls_for(wanted, @row, @regimes, @joins, @boundary, step.to - step.from)
       and after.row.follows(@row, wanted)
   }

@@ -3,8 +3,10 @@
 // A requested time that's within `leeway` of a tick stands in for it.
 pub data Tick { time: F64, leeway: F64 }
 
-// The time is a product and not a running sum, so that no rounding builds up.
-pub fn Tick.nth(number: Int, length: F64) -> Tick {
+// The time is a product and not a running sum, so that no rounding builds up. In a run with no
+// tick, it never comes.
+pub fn Tick.nth(number: Int, tick_length: F64?) -> Tick {
+  length = tick_length else return Tick { time: F64.infinity(), leeway: 0.0 }
   Tick { time: F64(number) * length, leeway: 1e-6 * length }
 }
 
