@@ -13,9 +13,9 @@ test "a step is never rounded up past the limit" {
 test "a step is within rounding of the longest" (start: u16, pace: u16, length: u16) {
   now = F64(start) / 7.0
   speed = (F64(pace) + 1.0) / 3.0
-  reach = (F64(length) + 1.0) / 11.0
-  end = step_end(now, 1e9, speed, reach) else panic("the step isn't too short")
-  expect end >= (now + reach / speed) * (1.0 - 1e-15)
+  distance = (F64(length) + 1.0) / 11.0
+  end = step_end(now, 1e9, speed, distance) else panic("the step isn't too short")
+  expect end >= (now + distance / speed) * (1.0 - 1e-15)
 }
 
 test "there's no step if time can't move by so little" {

@@ -3,6 +3,7 @@
 import ./boundary { Boundary }
 import ./cells { Cells, Span }
 import ./clock
+import ./courant { is_short_enough, max_distance }
 import ./law { Law }
 import ./options { Options }
 import ./problem { Problem }
@@ -184,8 +185,9 @@ pub fn longest_step(current: [Waves], regimes: [Regime], from: F64, target: F64)
     invariant if at == 0 { identical(to, target) } else { from < to <= target }
 
     speed = max(current[at].fastest, speed_for_precision(current[at], regime.options.cell_width))
-    if from < to and regime.allows(from, to, speed) { continue }
-    to = clock.step_end(from, to, speed, regime.reach()) else fail :step_too_short(from)
+    if from < to and is_short_enough(from, to, speed, regime.options) { continue }
+    to = clock.step_end(from, to, speed, max_distance(regime.options))
+      else fail :step_too_short(from)
   }
 
   loop {
@@ -222,10 +224,10 @@ fn try_step(current: [Waves], regimes: [Regime], from: F64, to: F64) -> Trial fa
     }
 
     speed = fastest_during(current[at], regime, from, to)
-    if regime.allows(from, to, speed) {
+    if is_short_enough(from, to, speed, regime.options) {
       if speed >= fastest_wave { fastest_wave = speed }
     } else {
-      end = shortened(from, to, speed, regime.reach()) else {
+      end = shortened(from, to, speed, max_distance(regime.options)) else {
         // The clock has no shorter step, so whatever rules this one out stops the run.
         (_, high) = current[at].range_after(to - from)
         if not is_countable(high, regime.unit()) { fail :too_many_units }
@@ -241,16 +243,20 @@ fn try_step(current: [Waves], regimes: [Regime], from: F64, to: F64) -> Trial fa
 
 fn fastest_during(current: Waves, regime: Regime, from: F64, to: F64) -> F64 fails Problem {
   proved require regime.options.is_valid(), from < to
-  claim if succeeds and regime.allows(from, to, result) {
+  claim if succeeds and is_short_enough(from, to, result, regime.options) {
     result >= 0.0 and allows_for(from, to, result, current, regime)
   }
 
   started = fastest_started(current, regime.law, regime.unit(), to - from)
   speed = max(current.fastest, started)
-  prove if regime.allows(from, to, speed) { started < F64.infinity() and started <= speed }
+  prove if is_short_enough(from, to, speed, regime.options) {
+    started < F64.infinity() and started <= speed
+  }
 
   // This keeps the search short, whichever laws a caller's program has.
-  prove if regime.allows(from, to, speed) { allows_for(from, to, speed, current, regime) } by {
+  prove if is_short_enough(from, to, speed, regime.options) {
+    allows_for(from, to, speed, current, regime)
+  } by {
     (low, high) = current.range_after(to - from)
     faster_is_limit_too(started, speed, current, regime.law, regime.unit(), low, high)
   }
@@ -259,11 +265,11 @@ fn fastest_during(current: Waves, regime: Regime, from: F64, to: F64) -> F64 fai
 }
 
 // A step that's far too long starts waves that a stable one never would, so it's at most halved.
-fn shortened(from: F64, to: F64, speed: F64, reach: F64) -> F64? {
+fn shortened(from: F64, to: F64, speed: F64, distance: F64) -> F64? {
   claim if result is some(end) { from < end <= to }
 
   half = try clock.step_end(from, to, 2.0, to - from)
-  max(clock.step_end(from, to, speed, reach) else half, half)
+  max(clock.step_end(from, to, speed, distance) else half, half)
 }
 
 // The last bit of a flow of this many units is worth a sixteenth of a unit.

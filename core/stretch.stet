@@ -3,7 +3,6 @@
 import ./cells
 import ./law { Law }
 import ./options { Options }
-import ./tick
 
 // Some neighboring cells, from left to right, that share a law and a width.
 pub data Stretch {
@@ -72,15 +71,3 @@ pub fn regime_of(stretch: Stretch, options: Options) -> Regime {
 
 // The density of a single unit.
 pub fn Regime.unit(self) -> F64 { 1.0 / @options.cell_width }
-
-// How far a wave may go in one step.
-pub fn Regime.reach(self) -> F64 { @options.courant * @options.cell_width }
-
-// Whether a step is short enough for a wave at `speed`. A tick that's the longest stable step on
-// paper takes one step, though rounding may have lengthened the tick or that step. The tick's part
-// is many floats, since a wave speed close to a crest is a small difference of rounded numbers.
-pub fn Regime.allows(self, from: F64, to: F64, speed: F64) -> Bool {
-  if (to - from) * speed <= @reach() { return true }
-  length = @options.tick else return false
-  length * speed - @reach() <= 5e-11 * @reach() and to - from <= length + tick.rounding(to, length)
-}

@@ -21,9 +21,3 @@ pub fn Tick.is_reached(self, now: F64, target: F64) -> Bool {
 }
 
 fn Tick.is_near(self, time: F64) -> Bool { (time - @time).abs() <= @leeway }
-
-// How much rounding can lengthen a step from one tick to the next, which ends at `time`. That's a
-// few floats, and more with each tick, since a caller may add its times up and so let them drift.
-pub fn rounding(time: F64, length: F64) -> F64 {
-  1e-15 * time + min(1e-16 * time * (time / length), 1e-9 * length)
-}
