@@ -201,6 +201,7 @@ pub fn longest_step(current: [Waves], regimes: [Regime], from: F64, target: F64)
 // If a step is too long, this has the end to try next.
 type Trial = stable(Step) | too_long(F64)
 
+// If the clock has no shorter step, whatever rules this one out stops the run.
 fn try_step(current: [Waves], regimes: [Regime], from: F64, to: F64) -> Trial fails Problem {
   proved require current.size == regimes.size > 0, from < to
   proved require every regime in regimes { regime.options.is_valid() }
@@ -223,54 +224,31 @@ fn try_step(current: [Waves], regimes: [Regime], from: F64, to: F64) -> Trial fa
       allows_for_fastest(Step { from, to, fastest_wave }, regimes)
     }
 
-    speed = fastest_during(current[at], regime, from, to)
-    if is_short_enough(from, to, speed, regime.options) {
-      if speed >= fastest_wave { fastest_wave = speed }
-    } else {
-      end = shortened(from, to, speed, max_distance(regime.options)) else {
-        // The clock has no shorter step, so whatever rules this one out stops the run.
-        (_, high) = current[at].range_after(to - from)
-        if not is_countable(high, regime.unit()) { fail :too_many_units }
-        fail :step_too_short(from)
+    end = match forecast(current[at], regime, from, to) {
+      :fastest(speed) if is_short_enough(from, to, speed, regime.options) => {
+        if speed >= fastest_wave { fastest_wave = speed }
+        continue
       }
-
-      sooner = min(sooner else to, end)
+      :fastest(speed) => shortened(from, to, speed, regime.options) else fail :step_too_short(from)
+      :past_the_law => halved(from, to) else fail :step_too_short(from)
+      :past_the_count => halved(from, to) else fail :too_many_units
     }
+
+    sooner = min(sooner else to, end)
   }
 
   if sooner is some(end) { :too_long(end) } else { :stable(Step { from, to, fastest_wave }) }
 }
 
-fn fastest_during(current: Waves, regime: Regime, from: F64, to: F64) -> F64 fails Problem {
-  proved require regime.options.is_valid(), from < to
-  claim if succeeds and is_short_enough(from, to, result, regime.options) {
-    result >= 0.0 and allows_for(from, to, result, current, regime)
-  }
-
-  started = fastest_started(current, regime.law, regime.unit(), to - from)
-  speed = max(current.fastest, started)
-  prove if is_short_enough(from, to, speed, regime.options) {
-    started < F64.infinity() and started <= speed
-  }
-
-  // This keeps the search short, whichever laws a caller's program has.
-  prove if is_short_enough(from, to, speed, regime.options) {
-    allows_for(from, to, speed, current, regime)
-  } by {
-    (low, high) = current.range_after(to - from)
-    faster_is_limit_too(started, speed, current, regime.law, regime.unit(), low, high)
-  }
-
-  speed
-}
-
 // A step that's far too long starts waves that a stable one never would, so it's at most halved.
-fn shortened(from: F64, to: F64, speed: F64, distance: F64) -> F64? {
+fn shortened(from: F64, to: F64, speed: F64, options: Options) -> F64? {
   claim if result is some(end) { from < end <= to }
 
-  half = try clock.step_end(from, to, 2.0, to - from)
-  max(clock.step_end(from, to, speed, distance) else half, half)
+  half = try halved(from, to)
+  max(clock.step_end(from, to, speed, max_distance(options)) else half, half)
 }
+
+fn halved(from: F64, to: F64) -> F64? { clock.step_end(from, to, 2.0, to - from) }
 
 // The last bit of a flow of this many units is worth a sixteenth of a unit.
 const largest_precise_flow = F64(1 << 48)
@@ -282,29 +260,47 @@ fn speed_for_precision(current: Waves, cell_width: F64) -> F64 {
   current.largest_flux / max(largest_precise_flow / cell_width, 1.5 * current.high)
 }
 
-// The fastest wave among the densities that a step would newly reach, or infinity if it would go
-// where the law or the count can't follow. A road at capacity has no waves at all, and would
-// otherwise be driven into a closed end in one huge step. `unit` is the density of a single unit.
-fn fastest_started(current: Waves, law: Law, unit: F64, duration: F64) -> F64 fails Problem {
-  claim if succeeds and result < F64.infinity() {
-    (lowest, highest) = current.range_after(duration)
-    result >= 0.0 and is_limit_beyond(result, current, law, unit, lowest, highest)
+// What a step would bring about in one stretch.
+type Forecast =
+  | fastest(F64)    // This is the fastest wave that's present, or that the step would start.
+  | past_the_law    // It would reach a density at which the law has no finite answer.
+  | past_the_count  // It would put more units in a cell than an Int can count.
+
+// This looks at the densities that a step would newly reach. A road at capacity has no waves at
+// all, and would otherwise be driven into a closed end in one huge step.
+fn forecast(current: Waves, regime: Regime, from: F64, to: F64) -> Forecast fails Problem {
+  proved require regime.options.is_valid(), from < to
+  claim if succeeds
+      and result is :fastest(speed)
+      and is_short_enough(from, to, speed, regime.options) {
+    speed >= 0.0 and allows_for(from, to, speed, current, regime)
   }
 
   // No shorter step would help if a reservoir is past the count already.
+  unit = regime.unit()
   if current.high / unit > F64(Int.max_value()) { fail :too_many_units }
 
-  (low, high) = current.range_after(duration)
-  if not is_countable(high, unit) { return F64.infinity() }
+  (low, high) = current.range_after(to - from)
+  is_countable = high / unit <= F64(Int.max_value())
+  if not is_countable { return :past_the_count }
 
-  fastest_beyond(current, law, unit, low, high) catch problem {
+  started = fastest_beyond(current, regime.law, unit, low, high) catch problem {
     // If the law gives out this close to the present range, no shorter step will get past that.
     if max(current.low - low, high - current.high) <= 1e-9 * (current.high + unit) { fail problem }
-    F64.infinity()
+    return :past_the_law
   }
-}
 
-fn is_countable(density: F64, unit: F64) -> Bool { density / unit <= F64(Int.max_value()) }
+  fastest = max(current.fastest, started)
+
+  // This keeps the search short, whichever laws a caller's program has.
+  prove if is_short_enough(from, to, fastest, regime.options) {
+    allows_for(from, to, fastest, current, regime)
+  } by {
+    faster_is_limit_too(started, fastest, current, regime.law, unit, low, high)
+  }
+
+  :fastest(fastest)
+}
 
 fn fastest_beyond(current: Waves, law: Law, unit: F64, low: F64, high: F64) -> F64 fails Problem {
   claim if succeeds {
