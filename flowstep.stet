@@ -5,7 +5,8 @@ pub module
 part promises
 
 import ./core/boundary as boundaries
-import ./core/cells { Cells, Flow }
+import ./core/cells { Cells }
+import ./core/grains { Flow }
 import ./core/join as joining { Join }
 import ./core/law as laws
 import ./core/limiter as limiters

@@ -4,30 +4,12 @@
 // Face i is the left edge of cell i, so n cells have n + 1 faces. A flow is positive to the right.
 // Edge i is the face at which stretch i begins, and join i is at the edge where it ends.
 
-// Flows are measured in grains, which are fractions of a unit.
-pub const grains_per_unit = 1 << 52
+import ./grains { Flow, grains_per_unit }
 
 // This is half a unit and about a millionth. Round inputs often make a flow of exactly one half,
 // and if that were the threshold, noise in the last bit would round it up at one face and down at
 // the next, and put a one-unit blip in a level stretch.
 const rounding_offset = (1 << 51) + 0x9e37_79b9
-
-// The grains that cross a face in one step.
-pub type Flow = i128 where -(1 << 116) <= it <= 1 << 116
-
-// This stands for a flow that's too large to count. It's just over what a row can hold or a ledger
-// can count, so that the real flow is only ever scaled down to it.
-pub const unlimited_flow: Flow = (1 << 115) + 1
-
-// Returns none if the units are NaN or don't fit in an Int.
-pub fn to_flow(units: F64) -> Flow? {
-  claim if units == 0.0 { result == 0 }
-  claim if units.is_nan() { result is none }
-
-  whole = try units.to_int()
-  grains = Int((units - F64(whole)) * F64(grains_per_unit))
-  i128(whole) * grains_per_unit + grains
-}
 
 // The grains by which the flow across a face is ahead of the whole units that have crossed it.
 type Carry = Int where -rounding_offset <= it < grains_per_unit - rounding_offset

@@ -3,7 +3,8 @@
 part plan_terms
 
 import ./boundary { Boundary }
-import ./cells { Cells, Flow }
+import ./cells { Cells }
+import ./grains { Flow }
 import ./join { Join }
 import ./law { checked_flux }
 import ./problem { Problem }
@@ -82,8 +83,8 @@ fn passed_rates(row: Cells, rates: [F64], flows: [Flow], duration: F64) -> List<
 
   List.filled_by(rates.size, join => {
     flow = flows[row.edges[join + 1]]
-    if cells.to_flow(rates[join] * duration) == flow { return rates[join] }
-    F64(flow) / F64(cells.grains_per_unit) / duration
+    if grains.to_flow(rates[join] * duration) == flow { return rates[join] }
+    F64(flow) / F64(grains.grains_per_unit) / duration
   })
 }
 

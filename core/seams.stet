@@ -3,7 +3,8 @@
 // for just as a fed or closed end's are.
 
 import ./boundary { Boundary, End }
-import ./cells { Cells, Flow }
+import ./cells { Cells }
+import ./grains { Flow }
 import ./waves { obey_ends }
 
 // The stretch on a join's right.
@@ -110,7 +111,7 @@ fn agreed(left: Flow, right: Flow) -> Flow {
 
 // Whether a flow goes the way of these units, and is no more than they are.
 pub spec fn is_at_most(flow: Flow, units: F64) -> Bool {
-  cells.to_flow(units) is some(most) and min(most, 0) <= flow <= max(most, 0)
+  grains.to_flow(units) is some(most) and min(most, 0) <= flow <= max(most, 0)
 }
 
 pub spec fn obey_edges(

@@ -6,7 +6,8 @@
 // the law is never asked about a density outside the range that's present.
 
 import ./boundary { Boundary }
-import ./cells { Cells, Flow, Span }
+import ./cells { Cells, Span }
+import ./grains { Flow }
 import ./law { Law, checked_flux, checked_speed, is_limit_at }
 import ./limiter { Limiter }
 import ./options { Options }
@@ -183,7 +184,7 @@ pub spec fn obey_ends(flows: [Flow], boundary: Boundary, duration: F64) -> Bool 
 // Whether `flow` is these units. If they leave the row and are too many to count, it need only be
 // too many as well, in the same direction.
 spec fn is_flow_of(flow: Flow, units: F64, leaves: Bool) -> Bool {
-  if cells.to_flow(units) is some(exact) { return flow == exact }
+  if grains.to_flow(units) is some(exact) { return flow == exact }
   leaves and is_past_counting(if units < 0.0 { -flow } else { flow })
 }
 
@@ -193,8 +194,8 @@ spec fn stands_for(flow: Int, asked: Int, other_side: Int) -> Bool {
   flow == asked or (0 <= flow < asked and is_past_counting(other_side))
 }
 
-spec fn is_past_counting(grains: Int) -> Bool {
-  grains > (Int.max_value() + 1) * cells.grains_per_unit
+spec fn is_past_counting(flow: Int) -> Bool {
+  flow > (Int.max_value() + 1) * grains.grains_per_unit
 }
 
 // The boundary is that of the cells in `span`, which are numbered from 0 here.
@@ -390,10 +391,10 @@ pub fn Waves.flows(self, duration: F64) -> List<Flow> fails Problem {
     }
 
     units = @flux(face, duration) * duration
-    flows[face] = cells.to_flow(units) else {
+    flows[face] = grains.to_flow(units) else {
       // What leaves the row is cut to what there is, so a pump may ask for any amount.
       if not @leaves(face, units) { fail :too_many_units }
-      if units < 0.0 { -cells.unlimited_flow } else { cells.unlimited_flow }
+      if units < 0.0 { -grains.unlimited_flow } else { grains.unlimited_flow }
     }
   }
 
@@ -416,9 +417,9 @@ fn Waves.keep_proportion(self, edit flows: [Flow], cell: Int, duration: F64) {
   // These are compared without the duration, since the product may be too large even for a float.
   left_rate = -@flux(cell, duration)
   right_rate = @flux(cell + 1, duration)
-  if right == cells.unlimited_flow and left_rate < right_rate {
+  if right == grains.unlimited_flow and left_rate < right_rate {
     flows[cell] = -scaled_down(left, left_rate / right_rate)
-  } else if left == cells.unlimited_flow and right_rate < left_rate {
+  } else if left == grains.unlimited_flow and right_rate < left_rate {
     flows[cell + 1] = scaled_down(right, right_rate / left_rate)
   }
 }
@@ -428,6 +429,6 @@ fn scaled_down(flow: Flow, part: F64) -> Flow {
   require flow > 0
   claim 0 <= result <= flow
 
-  scaled = cells.to_flow(part * F64(Int.max_value())) else panic("the part is less than 1")
+  scaled = grains.to_flow(part * F64(Int.max_value())) else panic("the part is less than 1")
   min(scaled.abs(), flow)
 }
