@@ -2,7 +2,8 @@
 // can change them, and there's no floating point in the counting.
 //
 // Face i is the left edge of cell i, so n cells have n + 1 faces. A flow is positive to the right.
-// Edge i is the face at which stretch i begins, and join i is at the edge where it ends.
+
+part cells/counts, cells/layout, cells/ledger
 
 import ./grains { Flow, grains_per_unit }
 
@@ -13,108 +14,6 @@ const rounding_offset = (1 << 51) + 0x9e37_79b9
 
 // The grains by which the flow across a face is ahead of the whole units that have crossed it.
 type Carry = Int where -rounding_offset <= it < grains_per_unit - rounding_offset
-
-pub type Count = Int where it >= 0
-
-// The whole units that have come in and gone out at one end.
-pub data Crossings { inflow: Count = 0, outflow: Count = 0 }
-
-spec fn Crossings.extends(self, earlier: Crossings) -> Bool {
-  @inflow >= earlier.inflow and @outflow >= earlier.outflow
-}
-
-// Whether this is `before` with `inward` grains entered on their own side: as inflow, or as outflow
-// if they're negative. `carried` is how much the fraction that waits at the end has grown.
-spec fn Crossings.records(self, before: Crossings, inward: Int, carried: Int) -> Bool {
-  came_in = @inflow - before.inflow
-  went_out = @outflow - before.outflow
-  (came_in - went_out) * grains_per_unit + carried == inward
-    and (if inward > 0 { came_in >= 0 } else { came_in == 0 })
-    and (if inward < 0 { went_out >= 0 } else { went_out == 0 })
-}
-
-pub data Ledger { left: Crossings = Crossings {}, right: Crossings = Crossings {} }
-  where left.inflow + right.inflow <= Int.max_value()
-    and left.outflow + right.outflow <= Int.max_value()
-
-pub fn Ledger.inflow(self) -> Int { @left.inflow + @right.inflow }
-
-pub fn Ledger.outflow(self) -> Int { @left.outflow + @right.outflow }
-
-// Whether none of the four counts has fallen.
-pub spec fn Ledger.extends(self, earlier: Ledger) -> Bool {
-  @left.extends(earlier.left) and @right.extends(earlier.right)
-}
-
-// Adds the units that came in at each end, which are negative if they went out. Returns none if
-// the ledger has no room for them.
-fn Ledger.with_entries(self, left: i128, right: i128) -> Ledger? {
-  inflow = i128(@inflow()) + max(left, 0) + max(right, 0)
-  outflow = i128(@outflow()) - min(left, 0) - min(right, 0)
-  if max(inflow, outflow) > Int.max_value() { return none }
-  Ledger { left: @left.with_entry(left), right: @right.with_entry(right) }
-}
-
-fn Crossings.with_entry(self, inward: i128) -> Crossings {
-  Crossings { inflow: Int(@inflow + max(inward, 0)), outflow: Int(@outflow - min(inward, 0)) }
-}
-
-// The whole units that have crossed one join in each direction.
-pub data JoinCount { rightward: Count = 0, leftward: Count = 0 }
-
-// Whether neither count has fallen, and nothing has crossed if the cap is 0.
-pub spec fn JoinCount.may_follow(self, earlier: JoinCount, cap: F64?) -> Bool {
-  @as_crossings().extends(earlier.as_crossings()) and (if cap == 0.0 { self == earlier })
-}
-
-// A join's counts, as the stretch on its right would enter them in a ledger.
-spec fn JoinCount.as_crossings(self) -> Crossings {
-  Crossings { inflow: @rightward, outflow: @leftward }
-}
-
-// Adds the units that went right, which are negative if they went left. Returns none if there's no
-// room for them.
-fn JoinCount.with_entry(self, units: i128) -> JoinCount? {
-  JoinCount {
-    rightward: try Count.of(@rightward + max(units, 0)),
-    leftward: try Count.of(@leftward - min(units, 0)),
-  }
-}
-
-// The units that have gone right across an edge, less those that have gone left. A join's counts
-// say that, or else the ledger does. On a ring, the first edge is the last.
-pub spec fn net_crossing(
-  edge: Int,
-  stretch_count: Int,
-  counts: [JoinCount],
-  ledger: Ledger,
-) -> Int {
-  join = if edge == 0 { stretch_count - 1 } else { edge - 1 }
-  if 0 <= join < counts.size {
-    counts[join].rightward - counts[join].leftward
-  } else if edge == 0 {
-    ledger.left.inflow - ledger.left.outflow
-  } else {
-    ledger.right.outflow - ledger.right.inflow
-  }
-}
-
-pub fn join_count(stretch_count: Size, is_ring: Bool) -> Int {
-  if is_ring and stretch_count > 1 { stretch_count } else { stretch_count - 1 }
-}
-
-// Whether these edges divide `size` cells into one or more stretches, each of which has a cell.
-pub spec fn divide(edges: [Size], size: Int) -> Bool {
-  edges.size >= 2
-    and edges[0] == 0
-    and edges[edges.size - 1] == size
-    and every later in 0..edges.size {
-      every at in 0..later { edges[at] < edges[later] }
-    }
-}
-
-// The cells of one stretch.
-pub data Span { first: Size, size: Size } where size > 0
 
 // In a ring, the first and last faces are the same one.
 pub type Cells {
@@ -166,37 +65,6 @@ pub fn Cells.new(amounts: [Int], edges: [Size], is_ring: Bool) -> Cells? {
   carries = List<Carry>.filled(amounts.size + 1, 0)
   counts = List.filled(join_count(edges.size - 1, is_ring), JoinCount {})
   Cells { amounts, edges, is_ring, starting_total: total, ledger: Ledger {}, counts, carries }
-}
-
-// Whether the row goes with this kind of boundary and this many joins.
-pub spec fn Cells.takes(self, is_ring: Bool, joins: Int) -> Bool {
-  @is_ring == is_ring and @counts.size == joins
-}
-
-pub spec fn Cells.has(self, span: Span) -> Bool { span.first + span.size <= @amounts.size }
-
-pub fn Cells.span(self, stretch: Int) -> Span {
-  require 0 <= stretch < @edges.size - 1
-
-  Span { first: @edges[stretch], size: @edges[stretch + 1] - @edges[stretch] }
-}
-
-spec fn Cells.crossed(self, edge: Int) -> Int {
-  net_crossing(edge, @edges.size - 1, @counts, @ledger)
-}
-
-// What a stretch must have started with, if the counts and the ledger are right.
-pub spec fn Cells.opening_balance(self, stretch: Int) -> Int {
-  require 0 <= stretch < @edges.size - 1
-
-  @amounts[@edges[stretch]..@edges[stretch + 1]].sum() - @crossed(stretch) + @crossed(stretch + 1)
-}
-
-// Whether each stretch has gained just what the counts and the ledger say that it has.
-pub spec fn Cells.balances_with(self, earlier: Cells) -> Bool {
-  @edges == earlier.edges and every stretch in 0..@edges.size - 1 {
-    @opening_balance(stretch) == earlier.opening_balance(stretch)
-  }
 }
 
 // What claims mean by a cell's density: its whole units and its fractions, divided by its width.
