@@ -4,6 +4,7 @@
 // Face i is the left edge of cell i, so n cells have n + 1 faces. A flow is positive to the right.
 
 part cells/counts, cells/layout, cells/ledger
+part cells/transfer, cells/transfer_terms
 
 import ./grains { Flow, grains_per_unit }
 
@@ -248,211 +249,4 @@ fn Cells.limit_leftward(self, edit flows: [Flow]) {
     available = max(grains_in(@amounts, @carries, cell) - flows[cell + 1], 0)
     if flows[cell] < -available { flows[cell] = -available }
   }
-}
-
-// The whole units that cross a face, which are the nearest to what's due.
-fn whole_units(carry: Carry, flow: Flow) -> i128 {
-  claim 0 <= carry + flow + rounding_offset - result * grains_per_unit < grains_per_unit
-
-  (flow + carry + rounding_offset) >> 52
-}
-
-spec fn Cells.has_room_for(self, flows: [Flow]) -> Bool {
-  left: Int = whole_units(@carries[0], flows[0])
-  right: Int = -whole_units(@carries[@amounts.size], flows[@amounts.size])
-  @is_ring
-    or (@amounts.sum() + left + right <= Int.max_value()
-      and @ledger.inflow() + max(left, 0) + max(right, 0) <= Int.max_value()
-      and @ledger.outflow() - min(left, 0) - min(right, 0) <= Int.max_value())
-}
-
-spec fn Cells.can_count(self, flows: [Flow]) -> Bool {
-  require flows.size == @amounts.size + 1
-
-  every join, count in @counts {
-    units: Int = whole_units(@carries[@edges[join + 1]], flows[@edges[join + 1]])
-    count.rightward + units <= Int.max_value() and count.leftward - units <= Int.max_value()
-  }
-}
-
-// Whether this is `before` with every grain of `flows` moved, so that no fraction is dropped.
-pub spec fn Cells.has_moved(self, before: Cells, flows: [Flow]) -> Bool {
-  @amounts.size == before.amounts.size
-    and flows.size == @amounts.size + 1
-    and every cell in 0..@amounts.size {
-      grains_in(@amounts, @carries, cell) == before.grains_after(flows, cell)
-    }
-}
-
-// Whether each end's entries in the ledger have gained just what `flows` took across that end.
-spec fn Cells.has_recorded(self, before: Cells, flows: [Flow]) -> Bool {
-  require @amounts.size == before.amounts.size, flows.size == @amounts.size + 1
-
-  last = @amounts.size
-  @is_ring
-    or (@ledger.left.records(before.ledger.left, flows[0], @carries[0] - before.carries[0])
-      and @ledger.right.records(
-        before.ledger.right,
-        -flows[last],
-        before.carries[last] - @carries[last],
-      ))
-}
-
-// Whether each join's counts have gained just what `flows` took across it.
-spec fn Cells.has_counted(self, before: Cells, flows: [Flow]) -> Bool {
-  require @amounts.size == before.amounts.size, flows.size == @amounts.size + 1
-
-  @counts.size == before.counts.size and every join, count in @counts {
-    face = before.edges[join + 1]
-    carried = @carries[face] - before.carries[face]
-    count.as_crossings().records(before.counts[join].as_crossings(), flows[face], carried)
-  }
-}
-
-// Whether this is `before` with as much of the wanted flows moved as its cells could give.
-pub spec fn Cells.follows(self, before: Cells, wanted: [Flow]) -> Bool {
-  any flows: List<Flow> {
-    before.grants(flows, wanted)
-      and @has_moved(before, flows)
-      and @has_recorded(before, flows)
-      and @has_counted(before, flows)
-  }
-}
-
-// Moves whole units across each face, and carries the rest of its flow forward. Returns false, and
-// changes nothing, if the total, the ledger or a join's count would no longer fit in an Int.
-pub fn Cells.transfer(edit self, flows: [Flow]) -> Bool {
-  proved require flows.size == @amounts.size + 1
-  proved require if @is_ring { flows[0] == flows[@amounts.size] }
-  proved require @can_afford(flows)
-
-  claim @starting_total == old @starting_total and @is_ring == old @is_ring
-  claim @amounts.size == old @amounts.size and @balances_with(old self)
-  claim if not result { identical(self, old self) }
-  claim result == ((old self).has_room_for(flows) and (old self).can_count(flows))
-  claim if result {
-    @has_moved(old self, flows) and @has_recorded(old self, flows) and @has_counted(old self, flows)
-  }
-
-  last = @amounts.size
-  left = whole_units(@carries[0], flows[0])
-  right = whole_units(@carries[last], flows[last])
-  ledger = if @is_ring { @ledger } else { @ledger.with_entries(left, -right) else return false }
-  if i128(@starting_total) + ledger.inflow() - ledger.outflow() > Int.max_value() { return false }
-  counts = @counts_after(flows) else return false
-
-  move_units(edit @amounts, edit @carries, flows)
-  @ledger = ledger
-  @counts = counts
-
-  // This only keeps the search short.
-  prove if not @is_ring or @edges.size > 2 {
-    every edge, face in @edges {
-      @crossed(edge) - (old self).crossed(edge) == (old self).units_across(flows, face)
-    }
-  }
-
-  proof stretches_balance(self, old self, flows)
-  true
-}
-
-spec fn Cells.units_across(self, flows: [Flow], face: Int) -> Int {
-  require flows.size == @carries.size, 0 <= face < flows.size
-
-  whole_units(@carries[face], flows[face])
-}
-
-proof fn stretches_balance(after: Cells, before: Cells, flows: [Flow]) {
-  require after.edges == before.edges, flows.size == before.carries.size == after.carries.size
-  require every cell, amount in before.amounts {
-    after.amounts[cell]
-      == amount + before.units_across(flows, cell) - before.units_across(flows, cell + 1)
-  }
-
-  require every stretch in 0..before.edges.size - 1 {
-    (after.crossed(stretch) - before.crossed(stretch))
-        - (after.crossed(stretch + 1) - before.crossed(stretch + 1))
-      == before.units_across(flows, before.edges[stretch])
-        - before.units_across(flows, before.edges[stretch + 1])
-  }
-
-  claim after.balances_with(before)
-
-  prove every stretch in 0..before.edges.size - 1 {
-    after.opening_balance(stretch) == before.opening_balance(stretch)
-  } by {
-    inner_faces_cancel(after, before, flows, before.edges[stretch], before.edges[stretch + 1])
-  }
-}
-
-proof fn inner_faces_cancel(after: Cells, before: Cells, flows: [Flow], from: Int, to: Int) {
-  require flows.size == before.carries.size == after.carries.size, 0 <= from <= to < flows.size
-  require every cell, amount in before.amounts {
-    after.amounts[cell]
-      == amount + before.units_across(flows, cell) - before.units_across(flows, cell + 1)
-  }
-
-  claim after.amounts[from..to].sum()
-    == before.amounts[from..to].sum()
-      + before.units_across(flows, from)
-      - before.units_across(flows, to)
-  decreases to - from
-
-  if from < to { inner_faces_cancel(after, before, flows, from, to - 1) }
-}
-
-fn Cells.counts_after(self, flows: [Flow]) -> List<JoinCount>? {
-  require flows.size == @amounts.size + 1
-  claim if result is some(counted) {
-    counted.size == @counts.size and every join, count in @counts {
-      counted[join].rightward - counted[join].leftward
-        == count.rightward - count.leftward + @units_across(flows, @edges[join + 1])
-    }
-  }
-
-  var counts = List<JoinCount>()
-  for join, count in @counts {
-    face = @edges[join + 1]
-    counts.push(try count.with_entry(whole_units(@carries[face], flows[face])))
-  }
-
-  counts
-}
-
-fn move_units(edit amounts: [Int], edit carries: [Carry], flows: [Flow]) {
-  require carries.size == amounts.size + 1, flows.size == carries.size
-  spec first_units = whole_units(old carries[0], flows[0])
-
-  claim every face in 0..flows.size {
-    carries[face]
-      == old carries[face]
-        + flows[face]
-        - whole_units(old carries[face], flows[face]) * grains_per_unit
-  }
-
-  claim every cell in 0..amounts.size {
-    amounts[cell]
-      == old amounts[cell]
-        + whole_units(old carries[cell], flows[cell])
-        - whole_units(old carries[cell + 1], flows[cell + 1])
-  }
-
-  claim amounts.sum()
-    == (old amounts).sum()
-      + first_units
-      - whole_units(old carries[amounts.size], flows[amounts.size])
-
-  var entering = cross(edit carries[0], flows[0])
-  for cell in 0..amounts.size {
-    leaving = cross(edit carries[cell + 1], flows[cell + 1])
-    amounts[cell] = Int(amounts[cell] + entering - leaving)
-    entering = leaving
-  }
-}
-
-// Returns the whole units that cross a face, and leaves the rest in its carry.
-fn cross(edit carry: Carry, flow: Flow) -> i128 {
-  units = whole_units(carry, flow)
-  carry = Int(flow + carry - units * grains_per_unit)
-  units
 }
