@@ -401,34 +401,9 @@ pub fn Waves.flows(self, duration: F64) -> List<Flow> fails Problem {
   if @is_ring {
     flows[flows.size - 1] = flows[0]
   } else {
-    @keep_proportion(edit flows, 0, duration)
-    @keep_proportion(edit flows, flows.size - 2, duration)
+    cells.keep_proportion(edit flows, 0, face => @flux(face, duration))
+    cells.keep_proportion(edit flows, flows.size - 2, face => @flux(face, duration))
   }
 
   flows
-}
-
-// A drained cell is shared by what its two sides ask for. So where an unlimited flow stands for the
-// larger request, the smaller one is scaled down to match. The cell is drained either way.
-fn Waves.keep_proportion(self, edit flows: [Flow], cell: Int, duration: F64) {
-  (left, right) = (-flows[cell], flows[cell + 1])
-  if left <= 0 or right <= 0 { return }
-
-  // These are compared without the duration, since the product may be too large even for a float.
-  left_rate = -@flux(cell, duration)
-  right_rate = @flux(cell + 1, duration)
-  if right == grains.unlimited_flow and left_rate < right_rate {
-    flows[cell] = -scaled_down(left, left_rate / right_rate)
-  } else if left == grains.unlimited_flow and right_rate < left_rate {
-    flows[cell + 1] = scaled_down(right, right_rate / left_rate)
-  }
-}
-
-// Reduces a flow to this part of an unlimited one. Rounding mustn't make it larger.
-fn scaled_down(flow: Flow, part: F64) -> Flow {
-  require flow > 0
-  claim 0 <= result <= flow
-
-  scaled = grains.to_flow(part * F64(Int.max_value())) else panic("the part is less than 1")
-  min(scaled.abs(), flow)
 }

@@ -39,6 +39,32 @@ fn shares(held: i128, left: Flow, right: Flow) -> (Flow, Flow) {
   (to_left, held - to_left)
 }
 
+// A pump may ask for more than a flow can count, and `shares` then sees only an unlimited flow. So
+// where that stands for a cell's larger request, this scales the smaller one down to match. The
+// cell is drained either way. `flux_at` is the real rate across a face.
+pub fn keep_proportion(edit flows: [Flow], cell: Int, flux_at: fn(Int) -> F64) {
+  (left, right) = (-flows[cell], flows[cell + 1])
+  if left <= 0 or right <= 0 { return }
+
+  // These are compared without the duration, since the product may be too large even for a float.
+  left_rate = -flux_at(cell)
+  right_rate = flux_at(cell + 1)
+  if right == grains.unlimited_flow and left_rate < right_rate {
+    flows[cell] = -scaled_down(left, left_rate / right_rate)
+  } else if left == grains.unlimited_flow and right_rate < left_rate {
+    flows[cell + 1] = scaled_down(right, right_rate / left_rate)
+  }
+}
+
+// Reduces a flow to this part of an unlimited one. Rounding mustn't make it larger.
+fn scaled_down(flow: Flow, part: F64) -> Flow {
+  require flow > 0
+  claim 0 <= result <= flow
+
+  scaled = grains.to_flow(part * F64(Int.max_value())) else panic("the part is less than 1")
+  min(scaled.abs(), flow)
+}
+
 // The rest are the terms of the claims.
 
 // Whether each cell that's asked to give through both of its sides favors neither.
