@@ -85,7 +85,8 @@ spec fn Stepper.has_settings(self, law: Law, boundary: Boundary, options: Option
   identical(@law, law) and identical(@boundary, boundary) and identical(@options, options)
 }
 
-// Whether `later` is reached by such steps alone, so that no time passes without one.
+// Whether `later` is reached from this run by stable steps alone, as `steps_to` defines them, so
+// that no time passes without one.
 pub spec fn Stepper.leads_to(self, later: Stepper) -> Bool {
   decreases later.steps - @steps
 

@@ -53,27 +53,39 @@ fn mirrored(cell: State) -> State { State { ..cell, flux: -cell.flux } }
 
 // Whether `rate` is no more than the cell's own flux, or than a crest that lies from `low` to
 // `high`.
-spec fn is_reached(rate: F64, flux: F64, crests: [Point], low: F64, high: F64) -> Bool {
+spec fn is_within_flux_or_crest(
+  rate: F64,
+  flux: F64,
+  crests: [Point],
+  low: F64,
+  high: F64,
+) -> Bool {
   rate <= flux or any crest in crests { low <= crest.at <= high and rate <= crest.height }
 }
 
 // Whether a rate in one direction is within the giving cell's offer and the receiving cell's room.
-spec fn is_within(
+spec fn is_within_offer_and_room(
   rate: F64,
   giver: State,
   giver_crests: [Point],
   receiver: State,
   receiver_crests: [Point],
 ) -> Bool {
-  is_reached(rate, giver.flux, giver_crests, -F64.infinity(), giver.density)
-    and is_reached(rate, receiver.flux, receiver_crests, receiver.density, F64.infinity())
+  is_within_flux_or_crest(rate, giver.flux, giver_crests, -F64.infinity(), giver.density)
+    and is_within_flux_or_crest(
+      rate,
+      receiver.flux,
+      receiver_crests,
+      receiver.density,
+      F64.infinity(),
+    )
 }
 
 // The greatest flux at the cell's density or any lower one.
 fn offer(cell: State, crests: [Point]) -> F64 {
   claim not (result < 0.0)
   claim if result > 0.0 {
-    is_reached(result, cell.flux, crests, -F64.infinity(), cell.density)
+    is_within_flux_or_crest(result, cell.flux, crests, -F64.infinity(), cell.density)
   }
 
   var greatest = max(cell.flux, 0.0)
@@ -88,7 +100,7 @@ fn offer(cell: State, crests: [Point]) -> F64 {
 fn room(cell: State, crests: [Point]) -> F64 {
   claim not (result < 0.0)
   claim if result > 0.0 {
-    is_reached(result, cell.flux, crests, cell.density, F64.infinity())
+    is_within_flux_or_crest(result, cell.flux, crests, cell.density, F64.infinity())
   }
 
   var greatest = max(cell.flux, 0.0)
@@ -146,13 +158,13 @@ pub fn between(regimes: [Regime], is_ring: Bool) -> List<Join> {
 }
 
 // Whether a rate is no more than the offer, the room or the cap, in the direction that it goes.
-pub spec fn Join.allows(self, rate: F64, left: State, right: State) -> Bool {
+pub spec fn Join.may_pass(self, rate: F64, left: State, right: State) -> Bool {
   (if @cap is some(most) { -most <= rate <= most })
     and (if rate > 0.0 {
-      is_within(rate, left, @left.rightward, right, @right.rightward)
+      is_within_offer_and_room(rate, left, @left.rightward, right, @right.rightward)
     })
     and (if rate < 0.0 {
-      is_within(
+      is_within_offer_and_room(
         -rate,
         State { ..right, flux: -right.flux },
         @right.leftward,
@@ -165,7 +177,7 @@ pub spec fn Join.allows(self, rate: F64, left: State, right: State) -> Bool {
 // The units that go right in one unit of time, between these two cells.
 pub fn Join.rate(self, left: State, right: State) -> F64 {
   // Infinite flows both ways make a NaN, and then no step is taken.
-  claim result.is_nan() or @allows(result, left, right)
+  claim result.is_nan() or @may_pass(result, left, right)
 
   rightward = min(offer(left, @left.rightward), room(right, @right.rightward))
   leftward = min(offer(mirrored(right), @right.leftward), room(mirrored(left), @left.leftward))

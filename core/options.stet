@@ -16,7 +16,8 @@ pub data Options {
   tick: F64? = none,
 }
 
-// No wave may be let cross more than one cell in a step.
+// `courant` is at most 1, so that no wave crosses more than one cell in a step, but for the
+// rounding that courant.stet allows a tick at the limit.
 pub spec fn Options.is_valid(self) -> Bool {
   0.0 < @cell_width < F64.infinity()
     and 0.0 < @courant <= 1.0

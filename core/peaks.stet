@@ -29,7 +29,7 @@ pub fn sample<E>(low: F64, high: F64, finest: F64, f: fn(F64) -> Height fails E)
     fails E {
   claim if succeeds {
     every part in 0..=64 {
-      f(place(low, high, part)) returns height and reach(result, height)
+      f(place(low, high, part)) returns height and any_as_high_as(result, height)
     }
   }
 
@@ -50,7 +50,7 @@ pub fn sample<E>(low: F64, high: F64, finest: F64, f: fn(F64) -> Height fails E)
   samples
 }
 
-spec fn reach(points: [Point], height: F64) -> Bool {
+spec fn any_as_high_as(points: [Point], height: F64) -> Bool {
   any point in points { height <= point.height }
 }
 
@@ -59,14 +59,14 @@ spec fn reach(points: [Point], height: F64) -> Bool {
 pub fn find<E>(samples: [Point], f: fn(F64) -> Height fails E) -> List<Point> fails E {
   // No sample is higher than the highest peak.
   claim if succeeds {
-    every point in samples { reach(result, point.height) }
+    every point in samples { any_as_high_as(result, point.height) }
   }
 
   var peaks = List<Point>()
   for at, here in samples {
     // Each sample so far is no higher than a peak, or is on the way up to the next one.
     invariant every done in 0..at {
-      reach(peaks, samples[done].height)
+      any_as_high_as(peaks, samples[done].height)
         or (at < samples.size
           and samples[done].height <= samples[at - 1].height < samples[at].height)
     }

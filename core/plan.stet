@@ -59,7 +59,7 @@ pub fn next_step(
     row.prevent_overdrafts(edit flows)
 
     // A join passes less than its rate if the giving cell runs dry, as it can beside a pump. That
-    // starts other waves than were forecast, so the step has to suit those too.
+    // starts other waves than were forecast, so the step has to be stable for those too.
     passed = passed_rates(row, rates, flows, duration)
     if passed != rates {
       starved = current_waves(row, regimes, boundary, passed)
@@ -67,12 +67,12 @@ pub fn next_step(
       until = checked.to
       if until < step.to { continue }
       if checked.fastest_wave > step.fastest_wave {
-        proof stability.suits_if_faster(step, checked, current, regimes)
+        proof stability.may_report_faster_wave(step, checked, current, regimes)
         step = checked
       }
     }
 
-    proof is_stable_if_suited(step, row, regimes, boundary, rates, current)
+    proof waves_show_stability(step, row, regimes, boundary, rates, current)
     return (step, flows)
   }
 }
@@ -91,12 +91,12 @@ fn passed_rates(row: Cells, rates: [F64], flows: [Flow], duration: F64) -> List<
 fn join_rates(row: Cells, regimes: [Regime], joins: [Join]) -> List<F64> fails Problem {
   proved require regimes.size == row.edges.size - 1, joins.size == row.counts.size
   claim if succeeds {
-    result.size == joins.size and are_allowed(result, row, regimes, joins)
+    result.size == joins.size and joins_may_pass(result, row, regimes, joins)
   }
 
   var rates = List<F64>()
   for at, join in joins {
-    invariant rates.size == at and are_allowed(rates, row, regimes, joins)
+    invariant rates.size == at and joins_may_pass(rates, row, regimes, joins)
 
     next = seams.stretch_after(at, row)
     left = state_of(row, row.edges[at + 1] - 1, regimes[at])

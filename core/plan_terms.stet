@@ -33,7 +33,7 @@ spec fn is_stable_at(
   opaque
 
   fit(row, regimes, rates.size, boundary)
-    and stability.allows_for_fastest(step, regimes)
+    and stability.reported_wave_is_within_limit(step, regimes)
     and every at, regime in regimes {
       stability.is_stable(step, row, row.span(at), regime, boundary_of(at, row, boundary, rates))
     }
@@ -61,7 +61,7 @@ pub spec fn calls_for(
     and obey_joins(wanted, rates, row, regimes, joins, duration)
 }
 
-// Whether no join passes more than a rate that it allows.
+// Whether each join's flow is at most a rate that it may pass.
 spec fn obey_joins(
   wanted: [Flow],
   rates: [F64],
@@ -73,14 +73,14 @@ spec fn obey_joins(
   regimes.size == row.edges.size - 1
     and rates.size == joins.size == row.counts.size
     and wanted.size == row.amounts.size + 1
-    and are_allowed(rates, row, regimes, joins)
+    and joins_may_pass(rates, row, regimes, joins)
     and every join, rate in rates {
       seams.is_at_most(wanted[row.edges[join + 1]], rate * duration)
     }
 }
 
-// Whether each join allows its rate, given the two cells beside it, each under its own law.
-spec fn are_allowed(rates: [F64], row: Cells, regimes: [Regime], joins: [Join]) -> Bool {
+// Whether each join may pass its rate, given the two cells beside it, each under its own law.
+spec fn joins_may_pass(rates: [F64], row: Cells, regimes: [Regime], joins: [Join]) -> Bool {
   require regimes.size == row.edges.size - 1, joins.size == row.counts.size
 
   rates.size <= joins.size and every at, rate in rates {
@@ -89,7 +89,7 @@ spec fn are_allowed(rates: [F64], row: Cells, regimes: [Regime], joins: [Join]) 
     rate.is_nan() or any left: State, right: State {
       is_state_of(left, row, face - 1, regimes[at])
         and is_state_of(right, row, right_cell, regimes[right_stretch])
-        and joins[at].allows(rate, left, right)
+        and joins[at].may_pass(rate, left, right)
     }
   }
 }
@@ -162,7 +162,7 @@ proof fn closed_joins_pass_nothing(
   }
 }
 
-proof fn is_stable_if_suited(
+proof fn waves_show_stability(
   step: Step,
   row: Cells,
   regimes: [Regime],
@@ -172,13 +172,13 @@ proof fn is_stable_if_suited(
 ) {
   require fit(row, regimes, rates.size, boundary)
   require are_waves_of(current, row, regimes, boundary, rates),
-    stability.suits_all(step, current, regimes)
+    stability.is_stable_in_each_stretch(step, current, regimes)
   claim is_stable_at(rates, step, row, regimes, boundary)
 
   prove every at, regime in regimes {
     stability.is_stable(step, row, row.span(at), regime, boundary_of(at, row, boundary, rates))
   } by {
-    stability.is_stable_if_suited(
+    stability.waves_show_stability(
       step,
       row,
       row.span(at),

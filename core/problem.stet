@@ -19,7 +19,9 @@ pub type Problem =
   | bad_time(F64)        // This time isn't finite, or has already passed.
   | bad_flux(F64)        // The flux at this density isn't finite.
   | bad_wave_speed(F64)  // The wave speed at this density isn't finite.
-  | too_many_units       // The total, the ledger or one step's flow wouldn't fit in an Int.
+  // The total, the ledger, a join's count, a cell's worth of a reservoir or one step's flow
+  // wouldn't fit in an Int.
+  | too_many_units
   | step_too_short(F64)  // A stable step is too short to add to this time.
 
 Problem is Shown {

@@ -22,7 +22,7 @@ pub fn longest_step(current: [Waves], regimes: [Regime], from: F64, target: F64)
   proved require current.size == regimes.size > 0
   proved require every regime in regimes { regime.options.is_valid() }
   claim if succeeds { identical(result.from, from) and from < result.to <= target }
-  claim if succeeds { suits_all(result, current, regimes) }
+  claim if succeeds { is_stable_in_each_stretch(result, current, regimes) }
 
   var to = target
   for at, regime in regimes {
@@ -51,7 +51,9 @@ fn try_step(current: [Waves], regimes: [Regime], from: F64, to: F64) -> Trial fa
   proved require every regime in regimes { regime.options.is_valid() }
   claim if succeeds and result is :too_long(sooner) { from < sooner <= to }
   claim if succeeds and result is :stable(step) {
-    identical(step.from, from) and identical(step.to, to) and suits_all(step, current, regimes)
+    identical(step.from, from)
+      and identical(step.to, to)
+      and is_stable_in_each_stretch(step, current, regimes)
   }
 
   var fastest_wave = 0.0
@@ -59,13 +61,15 @@ fn try_step(current: [Waves], regimes: [Regime], from: F64, to: F64) -> Trial fa
   for at, regime in regimes {
     invariant fastest_wave >= 0.0
     invariant if sooner is none {
-      every done in 0..at { suits(from, to, fastest_wave, current[done], regimes[done]) }
+      every done in 0..at {
+        is_stable_for_waves(from, to, fastest_wave, current[done], regimes[done])
+      }
     }
 
     invariant if at == 0 {
       fastest_wave == 0.0
     } else if sooner is none {
-      allows_for_fastest(Step { from, to, fastest_wave }, regimes)
+      reported_wave_is_within_limit(Step { from, to, fastest_wave }, regimes)
     }
 
     end = match forecast(current[at], regime, from, to) {
@@ -117,7 +121,7 @@ fn forecast(current: Waves, regime: Regime, from: F64, to: F64) -> Forecast fail
   claim if succeeds
       and result is :fastest(speed)
       and is_short_enough(from, to, speed, regime.options) {
-    speed >= 0.0 and allows_for(from, to, speed, current, regime)
+    speed >= 0.0 and is_safe_top_speed(from, to, speed, current, regime)
   }
 
   // No shorter step would help if a reservoir is past the count already.
@@ -138,7 +142,7 @@ fn forecast(current: Waves, regime: Regime, from: F64, to: F64) -> Forecast fail
 
   // This keeps the search short, whichever laws a caller's program has.
   prove if is_short_enough(from, to, fastest, regime.options) {
-    allows_for(from, to, fastest, current, regime)
+    is_safe_top_speed(from, to, fastest, current, regime)
   } by {
     faster_is_limit_too(started, fastest, current, regime.law, unit, low, high)
   }

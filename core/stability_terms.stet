@@ -2,9 +2,9 @@
 
 part of stability
 
-// Whether no current wave of a stretch crosses more than the allowed part of a cell in this step.
-// That's the wave in each cell and reservoir, and those that are sampled between them and where an
-// end leads.
+// Whether no current wave of a stretch crosses more than `courant` of a cell in this step, but for
+// the rounding that `is_within_limit` allows a tick. That's the wave in each cell and reservoir,
+// and those that are sampled between them and where an end leads.
 pub spec fn is_stable(
   step: Step,
   row: Cells,
@@ -24,7 +24,7 @@ pub spec fn is_stable(
     and current.covers(row, span, boundary, options.cell_width)
     and any speed: F64 {
       speed <= step.fastest_wave
-        and allows_for(step.from, step.to, speed, current, regime)
+        and is_safe_top_speed(step.from, step.to, speed, current, regime)
         and waves.is_speed_limit(speed, row, span, law, boundary, options.cell_width)
         and survey.is_limit_between(speed, law, current.low, current.high)
     }
@@ -40,8 +40,8 @@ spec fn is_within_limit(from: F64, to: F64, speed: F64, options: Options) -> Boo
       and to - from <= tick + (1e-15 * to + min(1e-16 * to * (to / tick), 1e-9 * tick)))
 }
 
-// Whether a step allows for `speed`, and no wave that's present or that an end leads to is faster.
-spec fn allows_for(from: F64, to: F64, speed: F64, current: Waves, regime: Regime) -> Bool {
+// Whether `speed` is within the limit, and no wave that's present or that an end starts is faster.
+spec fn is_safe_top_speed(from: F64, to: F64, speed: F64, current: Waves, regime: Regime) -> Bool {
   opaque
 
   (low, high) = current.range_after(to - from)
@@ -50,23 +50,29 @@ spec fn allows_for(from: F64, to: F64, speed: F64, current: Waves, regime: Regim
     and is_limit_beyond(speed, current, regime.law, 1.0 / regime.options.cell_width, low, high)
 }
 
-// Whether a step allows for a stretch's waves, none of which is faster than `fastest`.
-pub spec fn suits(from: F64, to: F64, fastest: F64, current: Waves, regime: Regime) -> Bool {
+// Whether all of one stretch's waves are within the limit, and none is faster than `fastest`.
+pub spec fn is_stable_for_waves(
+  from: F64,
+  to: F64,
+  fastest: F64,
+  current: Waves,
+  regime: Regime,
+) -> Bool {
   any speed: F64 {
-    speed <= fastest and allows_for(from, to, speed, current, regime)
+    speed <= fastest and is_safe_top_speed(from, to, speed, current, regime)
   }
 }
 
-pub spec fn suits_all(step: Step, current: [Waves], regimes: [Regime]) -> Bool {
+pub spec fn is_stable_in_each_stretch(step: Step, current: [Waves], regimes: [Regime]) -> Bool {
   current.size == regimes.size
-    and allows_for_fastest(step, regimes)
+    and reported_wave_is_within_limit(step, regimes)
     and every at, regime in regimes {
-      suits(step.from, step.to, step.fastest_wave, current[at], regime)
+      is_stable_for_waves(step.from, step.to, step.fastest_wave, current[at], regime)
     }
 }
 
-// Whether the wave that a step reports is one that it allows for, in some stretch.
-pub spec fn allows_for_fastest(step: Step, regimes: [Regime]) -> Bool {
+// Whether the wave that a step reports is within the limit of some stretch.
+pub spec fn reported_wave_is_within_limit(step: Step, regimes: [Regime]) -> Bool {
   any regime in regimes {
     is_within_limit(step.from, step.to, step.fastest_wave, regime.options)
   }
@@ -118,16 +124,17 @@ spec fn doubled(from: F64, unit: F64, to: F64, times: Int) -> F64 {
   if times <= 0 { from } else { min(2.0 * doubled(from, unit, to, times - 1) + unit, to) }
 }
 
-// A step may report a faster wave than these, if it allows for that one too.
-pub proof fn suits_if_faster(step: Step, faster: Step, current: [Waves], regimes: [Regime]) {
-  require suits_all(step, current, regimes), allows_for_fastest(faster, regimes)
+// A step may report a faster wave than these, if that one is within the limit too.
+pub proof fn may_report_faster_wave(step: Step, faster: Step, current: [Waves], regimes: [Regime]) {
+  require is_stable_in_each_stretch(step, current, regimes),
+    reported_wave_is_within_limit(faster, regimes)
   require identical(faster.from, step.from),
     faster.to == step.to > 0.0,
     faster.fastest_wave > step.fastest_wave
-  claim suits_all(faster, current, regimes)
+  claim is_stable_in_each_stretch(faster, current, regimes)
 }
 
-pub proof fn is_stable_if_suited(
+pub proof fn waves_show_stability(
   step: Step,
   row: Cells,
   span: Span,
@@ -136,7 +143,7 @@ pub proof fn is_stable_if_suited(
   current: Waves,
 ) {
   require row.has(span), current.are_of(row, span, regime.law, boundary, regime.options)
-  require suits(step.from, step.to, step.fastest_wave, current, regime)
+  require is_stable_for_waves(step.from, step.to, step.fastest_wave, current, regime)
   claim is_stable(step, row, span, regime, boundary)
 }
 
