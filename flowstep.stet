@@ -353,6 +353,22 @@ pub fn Stepper.step_toward(edit self, target: F64) -> Step? fails Problem {
 // A step that ends between a tick and the later time that stands in for it would leave a sliver of
 // a step after it. So that one is planned again, to go at most halfway.
 fn Stepper.plan_step(self, target: F64, next_tick: Tick) -> (Step, List<Flow>) fails Problem {
+  // These pass on the claims of `plan.next_step`, which keeps the search short in `step_toward`.
+  claim if succeeds {
+    result.0.from == @time and @time < result.0.to <= next_tick.stop_toward(target)
+  }
+
+  claim if succeeds { plan.is_stable(result.0, @row, @regimes, @joins, @boundary) }
+  claim if succeeds {
+    any wanted: List<Flow> {
+      plan.calls_for(wanted, @row, @regimes, @joins, @boundary, result.0.to - @time)
+        and @row.grants(result.1, wanted)
+    }
+  }
+
+  claim if succeeds and @row.is_ring { result.1[0] == result.1[@row.amounts.size] }
+  claim if succeeds { plan.stop_at_closed_joins(result.1, @row, @joins) }
+
   stop = next_tick.stop_toward(target)
   (step, flows) = plan.next_step(@row, @regimes, @joins, @boundary, @time, stop)
   leaves_sliver = next_tick.time <= step.to < stop

@@ -100,7 +100,7 @@ spec fn is_state_of(state: State, row: Cells, cell: Int, regime: Regime) -> Bool
     and law.is_flux_at(state.flux, regime.law, state.density)
 }
 
-spec fn stop_at_closed_joins(flows: [Flow], row: Cells, joins: [Join]) -> Bool {
+pub spec fn stop_at_closed_joins(flows: [Flow], row: Cells, joins: [Join]) -> Bool {
   flows.size == row.amounts.size + 1 and joins.size == row.counts.size and every at, join in joins {
     if join.cap == 0.0 { flows[row.edges[at + 1]] == 0 }
   }
