@@ -1,11 +1,4 @@
-const open = Boundary.ends(:open, :open)
-const whole_cells = Options { courant: 1.0 }
-
-fn steps_to(edit stepper: Stepper, target: F64) -> List<Step> {
-  var steps = List<Step>()
-  while stepper.step_toward(target) is some(step) { steps.push(step) }
-  steps
-}
+import ./tests/helpers { open, steps_to, whole_cells }
 
 test "dye comes in from a reservoir and leaves by the open end" {
   var pipe = Stepper([1, 2, 3], Law.drift(1.0), :ends(:reservoir(7.0), :open), whole_cells)

@@ -2,13 +2,9 @@
 
 import flowstep { Boundary, Law, Limiter, Options, Stepper }
 import math { tau }
+import ./helpers { jump, open }
 
 const full = 1_000_000
-const open = Boundary.ends(:open, :open)
-
-fn jump(left: Int, right: Int, size: Size) -> List<Int> {
-  List.filled_by(size, cell => if cell < size / 2 { left } else { right })
-}
 
 fn after(amounts: [Int], law: Law, boundary: Boundary, time: F64, options: Options) -> List<Int> {
   var stepper = Stepper(amounts, law, boundary, options)
@@ -25,7 +21,7 @@ fn mean_error(amounts: [Int], exact: fn(F64) -> F64) -> F64 {
 
 test "a traffic shock stays within two cells, and moves at the speed that conservation gives it" {
   // Its speed is 1 - (0.3 + 0.9), so it goes back 40 cells.
-  road = after(jump(300_000, 900_000, 200), Law.traffic(1.0, F64(full)), open, 200.0, Options {})
+  road = after(jump(300_000, 900_000, 100), Law.traffic(1.0, F64(full)), open, 200.0, Options {})
   expect road[..59].all(amount => (amount - 300_000).abs() < 1000)
   expect road[61..].all(amount => (amount - 900_000).abs() < 1000)
   expect road.sum() == 60 * 300_000 + 140 * 900_000
@@ -33,7 +29,7 @@ test "a traffic shock stays within two cells, and moves at the speed that conser
 
 test "a queue at a green light spreads into a fan, whichever way the road runs" {
   speed = each(1.0, -1.0)
-  start = if speed > 0.0 { jump(full, 0, 200) } else { jump(0, full, 200) }
+  start = if speed > 0.0 { jump(full, 0, 100) } else { jump(0, full, 100) }
   road = after(start, Law.traffic(speed, F64(full)), open, 80.0, Options {})
   expect mean_error(road, x => F64(full) * (0.5 - speed * (x - 100.0) / 160.0).clamp(0.0, 1.0))
     < 0.001
@@ -56,7 +52,7 @@ test "halving the cells cuts a smooth wave's error by about four" {
 test "a dye front is as sharp as each limiter should leave it, and never overshoots" {
   widths = Limiter.all.map(limiter => {
     options = Options { limiter, courant: 0.5 }
-    pipe = after(jump(full, 0, 240), Law.drift(1.0), open, 80.0, options)
+    pipe = after(jump(full, 0, 120), Law.drift(1.0), open, 80.0, options)
     expect pipe.reversed().is_sorted() and pipe[0] == full
     pipe.count(amount => 10_000 < amount < 990_000)
   })
@@ -80,8 +76,8 @@ test "a law that understates its wave speed still gets stable steps" {
   honest = Law.drift(1.0)
   careless = Law { ..honest, wave_speed: standstill }
   options = Options { cell_width: each(1.0, 0.7, 2.5) }
-  expected = after(jump(full, 0, 40), honest, open, 10.0, options)
-  for cell, amount in after(jump(full, 0, 40), careless, open, 10.0, options) {
+  expected = after(jump(full, 0, 20), honest, open, 10.0, options)
+  for cell, amount in after(jump(full, 0, 20), careless, open, 10.0, options) {
     expect (amount - expected[cell]).abs() <= 1
   }
 }
@@ -90,7 +86,7 @@ test "a law that understates its wave speed still gets stable steps" {
 fn rounded_flux(density: F64) -> F64 { (density + 1e6) - 1e6 }
 
 test "rounding in the flux isn't taken for a fast wave" {
-  var pipe = Stepper(jump(0, full, 60), Law { ..Law.drift(1.0), flux: rounded_flux }, open)
+  var pipe = Stepper(jump(0, full, 30), Law { ..Law.drift(1.0), flux: rounded_flux }, open)
   while pipe.step_toward(200.0) is some(step) { expect step.fastest_wave == 1.0 }
 }
 

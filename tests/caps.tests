@@ -1,9 +1,8 @@
 // Signals, toll gates and valves.
 
 import flowstep { Boundary, Cap, CapProblem, JoinCount, Ledger, Stepper, Stretch }
-import ./stretches { pipe, rightward, road }
+import ./helpers { pipe, rightward, road, tank }
 
-const tank = Boundary.ends(:closed, :closed)
 const full_to_empty = Boundary.ends(:reservoir(100.0), :reservoir(0.0))
 
 fn queue() -> List<Stretch> { [road(5, 100, 100.0), road(5, 0, 100.0)] }

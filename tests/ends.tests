@@ -1,8 +1,7 @@
 // Ends that set their own flow, and so can start waves that no cell holds yet.
 
 import flowstep { Boundary, Crossings, End, Law, Ledger, Options, Solution, Stepper }
-
-const tank = Boundary.ends(:closed, :closed)
+import ./helpers { tank }
 
 test "dye piles up against a closed end" {
   var pipe = Stepper([4, 5, 6], Law.drift(-1.0), tank)

@@ -1,18 +1,12 @@
 // Runs whose tick is, on paper, just the longest stable step.
 
 import flowstep { Law, Options, Stepper }
+import ./helpers { pipe, pulse, pulse_ring, rightward }
 import ./setups { Edge, Row, Setup }
-import ./stretches { pipe, rightward }
-
-const pulse: List<Int> = [1600, 0, 0, 0]
-
-fn ring(speed: F64, options: Options) -> Stepper {
-  Stepper(pulse, Law.drift(speed), :ring, Options { ..options, limiter: :first_order })
-}
 
 fn cell_a_tick() -> Stepper {
   (speed, cell_width) = each((30.0, 3.0), (3.0, 0.3))
-  ring(speed, Options { cell_width, courant: 1.0, tick: 0.1 })
+  pulse_ring(Options { cell_width, courant: 1.0, tick: 0.1 }, speed)
 }
 
 test "a car that crosses a cell in just one tick takes one step a tick" {
@@ -48,13 +42,13 @@ test "a tick may be full in two stretches at once, through a signal" {
 
 test "a tick may be just the default courant's step, but not a billionth longer" {
   (tick, time, steps) = each((0.9, 900.0, 1000), (0.900000001, 900.000001, 2000))
-  var run = ring(1.0, Options { tick })
+  var run = pulse_ring(Options { tick })
   run.advance_to(time)
   expect run.steps == steps
 }
 
 test "a longer tick is split into the longest stable steps" {
-  var run = ring(1.0, Options { tick: 1.0 })
+  var run = pulse_ring(Options { tick: 1.0 })
   for end in [0.9, 1.0, 1.9, 2.0] { expect run.step_toward(2.0)?.to == end }
   expect run.amounts() == [26, 236, 1102, 236]
 }
@@ -93,12 +87,7 @@ test "a full tick takes one step, under any law and between any ends" (
   ends: (Edge, Edge)?,
   log: Log,
 ) {
-  boundary = if ends is some((left, right)) {
-    flowstep.Boundary.ends(setup.end(left), setup.end(right))
-  } else {
-    :ring
-  }
-
+  boundary = setup.boundary(ends)
   expect_a_step_a_tick(setup.start(boundary, full_tick(setup)), log)
 }
 
@@ -134,21 +123,21 @@ test "no step passes the limit at all, with no tick or with one that's really to
 }
 
 test "a tick that's barely too long is still split when the clock's rounding is larger than that" {
-  var run = ring(1.0, Options { courant: 1.0, tick: 1.0 + 1e-10 })
+  var run = pulse_ring(Options { courant: 1.0, tick: 1.0 + 1e-10 })
   while run.step_toward(5000.0) is some(step) { expect step.to - step.from <= 1.0 }
 }
 
 test "a time that's further from a full tick than rounding doesn't stretch a step" {
   (ticks, offset) = each((1, 1e-13), (100, 1e-11), (20_000, 2e-9))
-  var run = ring(1.0, Options { courant: 1.0, tick: 1.0 })
+  var run = pulse_ring(Options { courant: 1.0, tick: 1.0 })
   for time in [F64(ticks) + offset, F64(ticks + 2) - offset, F64(ticks + 4)] {
     while run.step_toward(time) is some(step) { expect step.to - step.from <= 1.0 }
   }
 }
 
 test "a full tick lets a front overshoot by no more than its steps pass the limit" (setup: Setup) {
-  whole_cells = Setup { ..setup, courant: 10 }
-  var run = whole_cells.start(:ring, full_tick(whole_cells))
+  full_courant = Setup { ..setup, courant: 10 }
+  var run = full_courant.start(:ring, full_tick(full_courant))
   start = run.amounts().sorted()
   (low, high) = (start[0], start[start.size - 1])
   var excess = 0.0

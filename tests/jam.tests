@@ -1,9 +1,8 @@
 // A law of a caller's own that stops at a greatest density, as textbook formulas and tables do.
 
 import flowstep { Boundary, Law, Ledger, Options, Stepper, Stretch }
+import ./helpers { tank }
 import ./setups { Edge, Row, Setup }
-
-const tank = Boundary.ends(:closed, :closed)
 
 // Richardson and Zaki's formula has no value above 100, unless its exponent is whole.
 fn settling_flux(density: F64, exponent: F64) -> F64 {
@@ -117,12 +116,7 @@ test "a law is asked only within its range, and anything denser counts as its gr
   shortfall: Shortfall,
 ) {
   partial = Partial(setup, hundredths, each(0, shortfall))
-  boundary = if ends is some((left, right)) {
-    Boundary.ends(setup.end(left), setup.end(right))
-  } else {
-    :ring
-  }
-
+  boundary = setup.boundary(ends)
   start = setup.start(boundary)
   times = [1.0, 7.3].map(time => time * setup.cell_width())
   expect flowstep.solve(

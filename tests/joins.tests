@@ -1,6 +1,7 @@
 // Generated rows of stretches, which are checked for the harms that must never happen.
 
-import flowstep { Boundary, Cap, Law, RowSnapshot, Stepper, Stretch }
+import flowstep { Boundary, RowSnapshot, Stepper, Stretch }
+import ./helpers { is_near, turn }
 import ./setups { Edge, Row, Setup }
 
 fn amounts_in(row: Row, stretch: Int, amounts: [Int]) -> List<Int> {
@@ -150,9 +151,6 @@ fn start_mirror_image(row: Row) -> Stepper {
 // The join that closes a ring is the last in both.
 fn mirror_join(row: Row, join: Int) -> Int { (-2 - join).floor_mod(row.setups().size) }
 
-// Rounding can tip a count by a unit.
-fn is_near(one: Int, other: Int) -> Bool { (one - other).abs() <= 1 }
-
 test "a row of stretches and its mirror image agree" (row: Row) {
   var run = row.start(), mirror = start_mirror_image(row)
   for time in [0.4, 2.0, 7.3] {
@@ -180,10 +178,6 @@ test "it doesn't matter which stretch of a ring comes first" (row: Row) {
   turned = flowstep.solve_row(turn(stretches, 1), :ring, times, row.first.options()).snapshots[0]
   expect turned.amounts == turn(ring.amounts, stretches[0].amounts.size)
   expect turned.counts == turn(ring.counts, 1)
-}
-
-fn turn<T: Owned + Copy>(items: [T], places: Int) -> List<T> {
-  List.filled_by(items.size, at => items[(at + places) % items.size])
 }
 
 test "a row of one stretch runs just as its cells do alone" (

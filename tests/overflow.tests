@@ -1,8 +1,8 @@
 // A run that has to stop says why.
 
 import flowstep { Boundary, Cap, End, Law, Options, Stepper }
+import ./helpers { pipe }
 import ./setups { Edge, Row }
-import ./stretches { pipe }
 
 test "a feed that outgrows the count is too many units, and the steps before it stay taken" {
   ends = each(Boundary.ends(:feed(1e12), :closed), :ends(:closed, :feed(1e12)))

@@ -1,6 +1,7 @@
 // Generated runs, which are checked after every step for the harms that must never happen.
 
-import flowstep { Boundary, End, Law, Options, Stepper }
+import flowstep { Boundary, Law, Options, Stepper }
+import ./helpers { turn }
 import ./setups { Edge, Setup }
 
 fn highest(amounts: [Int]) -> Int { amounts.max() else panic("there's a cell") }
@@ -133,10 +134,8 @@ test "a closed end never overfills a road or a bed" (setup: Setup, is_road: Bool
 
 test "it doesn't matter where a ring is cut" (setup: Setup) {
   var ring = setup.start(:ring)
-  var turned = Stepper(turn(ring.amounts()), setup.law(), :ring, ring.options)
+  var turned = Stepper(turn(ring.amounts(), 1), setup.law(), :ring, ring.options)
   ring.advance_to(5.0 * setup.cell_width())
   turned.advance_to(5.0 * setup.cell_width())
-  for cell, amount in turn(ring.amounts()) { expect amount == turned.amounts()[cell] }
+  for cell, amount in turn(ring.amounts(), 1) { expect amount == turned.amounts()[cell] }
 }
-
-fn turn(amounts: [Int]) -> List<Int> { amounts[1..].map(amount => amount) + [amounts[0]] }

@@ -62,6 +62,12 @@ pub fn Setup.end(self, edge: Edge) -> End {
   }
 }
 
+// With no ends, it's a ring.
+pub fn Setup.boundary(self, ends: (Edge, Edge)?) -> Boundary {
+  (left, right) = ends else return :ring
+  :ends(@end(left), @end(right))
+}
+
 pub fn Setup.amounts(self) -> List<Int> {
   var amounts: List<Int> = [@first * @one_percent()]
   for percent in @rest.first_items(20) { amounts.push(percent * @one_percent()) }

@@ -1,8 +1,8 @@
 // A cell that's drawn on from both sides, and hasn't enough, favors neither.
 
 import flowstep { Boundary, Crossings, End, JoinCount, Law, Options, Stepper }
+import ./helpers { pipe }
 import ./setups { Edge, Setup }
-import ./stretches { pipe }
 
 // The cells at `time`, and what has gone out at the left and at the right.
 fn drained(amounts: [Int], speed: F64, ends: Boundary, time: F64) -> (List<Int>, Int, Int) {

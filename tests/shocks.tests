@@ -1,17 +1,10 @@
 // Jumps under laws whose flux changes more than once between curving up and curving down.
 
-import flowstep { Boundary, Law, Options }
+import flowstep { Law, Options }
+import ./helpers { is_near, jump, open }
 import ./laws { Measurement, measured, measured_flux, measured_slope, one_crest, two_crests }
 
-const open = Boundary.ends(:open, :open)
-
-fn jump(left: Int, right: Int, cells_a_side: Size) -> List<Int> {
-  List.filled(cells_a_side, left) + List.filled(cells_a_side, right)
-}
-
-fn all_near(amounts: [Int], level: Int) -> Bool {
-  amounts.all(amount => (amount - level).abs() <= 1)
-}
+fn all_near(amounts: [Int], level: Int) -> Bool { amounts.all(amount => is_near(amount, level)) }
 
 test "a jump splits into two shocks, with any tick or courant" {
   options = each(Options { tick: 0.5 }, Options { courant: 0.5 }, Options {})

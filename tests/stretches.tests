@@ -3,20 +3,7 @@
 import flowstep {
   Boundary, JoinCount, Law, Ledger, Options, Problem, RowSnapshot, Stepper, Stretch,
 }
-
-const tank = Boundary.ends(:closed, :closed)
-
-pub fn road(cells: Int, cars: Int, jam: F64, speed: F64 = 1.0) -> Stretch {
-  Stretch { amounts: List.filled(cells, cars), law: Law.traffic(speed, jam) }
-}
-
-pub fn pipe(amounts: [Int], speed: F64, cell_width: F64? = none) -> Stretch {
-  Stretch { amounts, law: Law.drift(speed), cell_width }
-}
-
-pub fn rightward(counts: [Int]) -> List<JoinCount> {
-  counts.map(count => JoinCount { rightward: count })
-}
+import ./helpers { pipe, rightward, road, tank, whole_cells }
 
 fn at_time(time: F64, stretches: [Stretch], boundary: Boundary) -> RowSnapshot {
   flowstep.solve_row(stretches, boundary, [time]).snapshots[0]
@@ -122,7 +109,6 @@ test "a join that starts no wave doesn't shorten the step" {
 test "a pump of any strength shares its cell with a join" {
   fifth = each(20, 1 << 59)
   pump = flowstep.End.feed(-20.0 * F64(fifth))
-  whole_cells = Options { courant: 1.0 }
   var east =
     Stepper.of_row([pipe([5 * fifth], 1.0), pipe([0], 1.0)], :ends(pump, :closed), whole_cells)
   east.advance_to(1.0)
