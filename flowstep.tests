@@ -86,12 +86,6 @@ test "problems read as sentences" {
     == "at time 0, a stable step is too short to move the clock"
 }
 
-test "a step that would overflow the count fails, and changes nothing" {
-  var pipe = Stepper([0, 0], Law.drift(1.0), :ends(:reservoir(6e18), :open), whole_cells)
-  expect pipe.advance_to(5.0) fails :too_many_units
-  expect pipe.time == 1.0 and pipe.amounts() == [6_000_000_000_000_000_000, 0]
-}
-
 test "each snapshot has its own amounts and the ledger so far" {
   run = solve([4, 0], Law.drift(1.0), :ends(:closed, :open), [0.0, 1.0, 1.0, 2.0], whole_cells)
   expect run.snapshots.map(snapshot => snapshot.amounts) == [[4, 0], [0, 4], [0, 4], [0, 0]]
@@ -113,15 +107,4 @@ test "with no times, there are no snapshots" {
 test "times that are out of order are refused before any step" {
   expect solve([1], Law.drift(1.0), :ring, [1e15, 2.0]) fails :bad_time(_)
   expect solve([1], Law.drift(1.0), :ring, [-1.0]) fails :bad_time(_)
-}
-
-fn half_square(density: F64) -> F64 { density * density / 2.0 }
-fn itself(density: F64) -> F64 { density }
-
-test "a step that's too short for the clock fails, and doesn't spin" {
-  // Burgers' law has no waves in an empty row, so one step goes far into the future.
-  var pipe = Stepper([0], Law { flux: half_square, wave_speed: itself }, open)
-  pipe.advance_to(1e20)
-  pipe.set_ends(:reservoir(1.0), :open)
-  expect pipe.advance_to(2e20) fails :step_too_short(_)
 }

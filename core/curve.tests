@@ -1,5 +1,6 @@
 import ./law { Law }
 import ./survey { Survey }
+import /tests/laws { rounded_flux }
 
 fn counted(law: Law, low: F64, high: F64, unit: F64 = 1.0) -> Inflections {
   Survey(law, low, high, unit).inflections
@@ -54,8 +55,7 @@ test "no built-in law inflects again, over any range" (
   expect counted(law, low, low + width) is not :several
 }
 
-// These never curve up, but they lose far more digits than a float's last.
-fn rounded_flux(density: F64) -> F64 { (density + 1e6) - 1e6 }
+// Like `rounded_flux`, this never curves up, but it loses far more digits than a float's last.
 fn saturating_flux(density: F64) -> F64 { 1e9 * (1.0 - (-density / 1e9).exp()) }
 
 test "noise in a caller's formula isn't taken for inflecting again" {

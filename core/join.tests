@@ -1,3 +1,5 @@
+import /tests/laws { settling_flux }
+
 fn rate(left_law: Law, left: F64, right_law: Law, right: F64) -> F64 {
   join = Join { left: Crests(left_law, 1.0), right: Crests(right_law, 1.0) }
   join.rate(
@@ -70,9 +72,7 @@ test "a crest is found though its flux spans only a fiftieth of its density" (te
   expect is_near(room_of(law_of(spike(_, at)), 0.0), 1.0)
 }
 
-fn settling(density: F64) -> F64 { density * (1.0 - density / 100.0).pow(1.5) }
-
 test "a law has no room where it has no answer" {
-  expect is_near(room_of(law_of(settling), 0.0), settling(40.0))
-  expect room_of(law_of(settling), 100.0) == 0.0
+  expect is_near(room_of(law_of(settling_flux(_, 1.5)), 0.0), settling_flux(40.0, 1.5))
+  expect room_of(law_of(settling_flux(_, 1.5)), 100.0) == 0.0
 }

@@ -3,6 +3,7 @@
 import flowstep { Boundary, Law, Limiter, Options, Stepper }
 import math { tau }
 import ./helpers { jump, open }
+import ./laws { rounded_flux }
 
 const full = 1_000_000
 
@@ -81,9 +82,6 @@ test "a law that understates its wave speed still gets stable steps" {
     expect (amount - expected[cell]).abs() <= 1
   }
 }
-
-// This is nearly a drift at speed 1, but near 0 it rounds to steps of a ten-billionth.
-fn rounded_flux(density: F64) -> F64 { (density + 1e6) - 1e6 }
 
 test "rounding in the flux isn't taken for a fast wave" {
   var pipe = Stepper(jump(0, full, 30), Law { ..Law.drift(1.0), flux: rounded_flux }, open)

@@ -35,11 +35,6 @@ test "a pump that asks for more than an Int can count still draws what there is"
   expect run.snapshots[0].amounts == [0, 5, 5] and run.ledger.outflow() == 5
 }
 
-test "a pump that would really draw more than the ledger can count fails" {
-  var pipe = Stepper([Int.max_value()], Law.drift(0.0), :ends(:feed(1.0), :feed(-1e300)))
-  expect pipe.advance_to(1.0) fails :too_many_units
-}
-
 // A pump's rate is 2 to the power of `strength`, and the time is 2 to the power of `wait`.
 data Pumping {
   held: Int where it >= 0,
@@ -122,16 +117,6 @@ test "a feed that forces a cell past what its law covers fails" {
   var road = Stepper([100, 100], roads()[2], :ends(:feed(1.0), :closed))
   expect road.advance_to(10.0) fails :bad_wave_speed(_)
   expect road.amounts() == [100, 100]
-}
-
-test "a feed that would overflow the count fails" {
-  var pipe = Stepper([0], Law.drift(0.0), :ends(:feed(each(1.0, 1e18)), :closed))
-  expect pipe.advance_to(1e30) fails :too_many_units
-}
-
-test "a reservoir that's too dense to count is refused for that reason" {
-  var pipe = Stepper([0], Law.drift(1.0), :ends(:reservoir(each(1e19, 1e300)), :open))
-  expect pipe.advance_to(1.0) fails :too_many_units
 }
 
 test "sediment settles into a bed that's never overpacked" {

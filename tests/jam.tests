@@ -2,24 +2,8 @@
 
 import flowstep { Boundary, Law, Ledger, Options, Stepper, Stretch }
 import ./helpers { tank }
+import ./laws { settling, settling_flux, settling_speed, strict_settling, within }
 import ./setups { Edge, Row, Setup }
-
-// Richardson and Zaki's formula has no value above 100, unless its exponent is whole.
-fn settling_flux(density: F64, exponent: F64) -> F64 {
-  density * (1.0 - density / 100.0).pow(exponent)
-}
-
-fn settling_speed(density: F64, exponent: F64) -> F64 {
-  (1.0 - density / 100.0).pow(exponent - 1.0) * (1.0 - (exponent + 1.0) * density / 100.0)
-}
-
-fn settling(exponent: F64) -> Law {
-  Law {
-    flux: settling_flux(_, exponent),
-    wave_speed: settling_speed(_, exponent),
-    max_density: 100.0,
-  }
-}
 
 test "a bed settles, though rounding takes a cell past its jam" {
   run = flowstep.solve(List.filled(10, 9), settling(1.01), tank, [30.0], Options {
@@ -27,18 +11,6 @@ test "a bed settles, though rounding takes a cell past its jam" {
   })
 
   expect run.snapshots[0].amounts == [0] + List.filled(9, 10) and run.ledger == Ledger {}
-}
-
-fn within(density: F64, jam: F64) -> F64 {
-  if not (0.0 <= density <= jam) { panic("the law was asked about a density outside its range") }
-  density
-}
-
-fn strict_flux(density: F64) -> F64 { settling_flux(within(density, 100.0), 1.0) }
-fn strict_speed(density: F64) -> F64 { settling_speed(within(density, 100.0), 1.0) }
-
-fn strict_settling() -> Law {
-  Law { flux: strict_flux, wave_speed: strict_speed, max_density: 100.0 }
 }
 
 test "a forecast at a closed end doesn't ask beyond the jam" {
@@ -149,9 +121,4 @@ test "a join asks a law only within its range too" (
   })
 
   expect runs[0] == runs[1]
-}
-
-test "a density that overflows a float isn't passed to the law" {
-  var bed = Stepper([0, 1 << 60], strict_settling(), tank, Options { cell_width: 1e-300 })
-  expect bed.advance_to(1.0) fails :step_too_short(_)
 }

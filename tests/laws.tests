@@ -44,3 +44,35 @@ pub const one_crest: List<Measurement> = [
   (90.0, 10.0),
   (100.0, 0.0),
 ]
+
+// Richardson and Zaki's formula has no value above 100, unless its exponent is whole.
+pub fn settling_flux(density: F64, exponent: F64) -> F64 {
+  density * (1.0 - density / 100.0).pow(exponent)
+}
+
+pub fn settling_speed(density: F64, exponent: F64) -> F64 {
+  (1.0 - density / 100.0).pow(exponent - 1.0) * (1.0 - (exponent + 1.0) * density / 100.0)
+}
+
+pub fn settling(exponent: F64) -> Law {
+  Law {
+    flux: settling_flux(_, exponent),
+    wave_speed: settling_speed(_, exponent),
+    max_density: 100.0,
+  }
+}
+
+pub fn within(density: F64, jam: F64) -> F64 {
+  if not (0.0 <= density <= jam) { panic("the law was asked about a density outside its range") }
+  density
+}
+
+fn strict_flux(density: F64) -> F64 { settling_flux(within(density, 100.0), 1.0) }
+fn strict_speed(density: F64) -> F64 { settling_speed(within(density, 100.0), 1.0) }
+
+pub fn strict_settling() -> Law {
+  Law { flux: strict_flux, wave_speed: strict_speed, max_density: 100.0 }
+}
+
+// This is nearly a drift at speed 1, but near 0 it rounds to steps of a ten-billionth.
+pub fn rounded_flux(density: F64) -> F64 { (density + 1e6) - 1e6 }

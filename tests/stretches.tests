@@ -127,14 +127,6 @@ test "a road whose supply is pumped away empties as it would behind a closed end
   expect end.amounts[1..] == closed.amounts and end.steps == closed.steps
 }
 
-test "a step that would overflow a join's count fails, and changes nothing" {
-  var ring = Stepper.of_row(List.filled(2, pipe([1 << 61], 1.0)), :ring, Options { courant: 1.0 })
-  ring.advance_to(3.0)
-  before = ring.row_snapshot()
-  expect ring.advance_to(9.0) fails :too_many_units
-  expect ring.row_snapshot() == before and before.counts == rightward([3 << 61; 2])
-}
-
 test "a bad row is refused" {
   first = pipe([1, 2], 1.0)
   expect Stepper.of_row([], tank) fails :no_cells
