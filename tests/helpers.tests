@@ -1,6 +1,6 @@
 // The fixtures and helpers that several files of tests use. setups.tests has those that are drawn.
 
-import flowstep { Boundary, JoinCount, Law, Options, Step, Stepper, Stretch }
+import flowstep { Boundary, JoinCount, Law, Options, RowSnapshot, Step, Stepper, Stretch }
 
 pub const tank = Boundary.ends(:closed, :closed)
 pub const open = Boundary.ends(:open, :open)
@@ -26,6 +26,10 @@ pub fn pipe(amounts: [Int], speed: F64, cell_width: F64? = none) -> Stretch {
 
 pub fn rightward(counts: [Int]) -> List<JoinCount> {
   counts.map(count => JoinCount { rightward: count })
+}
+
+pub fn at_time(time: F64, stretches: [Stretch], boundary: Boundary) -> RowSnapshot {
+  flowstep.solve_row(stretches, boundary, [time]).snapshots[0]
 }
 
 // The same items on a ring, starting `places` further on.

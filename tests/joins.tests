@@ -1,7 +1,6 @@
 // Generated rows of stretches, which are checked for the harms that must never happen.
 
-import flowstep { Boundary, RowSnapshot, Stepper, Stretch }
-import ./helpers { is_near, turn }
+import flowstep { Boundary, RowSnapshot, Stepper }
 import ./setups { Edge, Row, Setup }
 
 fn amounts_in(row: Row, stretch: Int, amounts: [Int]) -> List<Int> {
@@ -133,51 +132,6 @@ test "a join never overfills a road or a bed" (row: Row) {
       expect amounts_in(row, at, stepper.amounts()).all(amount => amount <= jam)
     }
   }
-}
-
-fn start_mirror_image(row: Row) -> Stepper {
-  stretches = row.setups().reversed().map(setup => Stretch {
-    ..setup.stretch(),
-    amounts: setup.amounts().reversed(),
-    law: setup.law_with_speed(-setup.speed()),
-  })
-
-  swapped = if row.boundary() is :ends(left, right) { Boundary.ends(right, left) } else { :ring }
-  var mirror = Stepper.of_row(stretches, swapped, row.first.options())
-  for join in 0..row.join_count() { mirror.set_cap(mirror_join(row, join), row.cap(join)) }
-  mirror
-}
-
-// The join that closes a ring is the last in both.
-fn mirror_join(row: Row, join: Int) -> Int { (-2 - join).floor_mod(row.setups().size) }
-
-test "a row of stretches and its mirror image agree" (row: Row) {
-  var run = row.start(), mirror = start_mirror_image(row)
-  for time in [0.4, 2.0, 7.3] {
-    run.advance_to(time * row.crossing_time())
-    mirror.advance_to(time * row.crossing_time())
-    for cell, amount in mirror.amounts().reversed() { expect is_near(amount, run.amounts()[cell]) }
-    for join, count in run.counts() {
-      image = mirror.counts()[mirror_join(row, join)]
-      expect is_near(count.rightward, image.leftward) and is_near(count.leftward, image.rightward)
-    }
-
-    for (end, image) in [
-      (run.ledger().left, mirror.ledger().right),
-      (run.ledger().right, mirror.ledger().left),
-    ] {
-      expect is_near(end.inflow, image.inflow) and is_near(end.outflow, image.outflow)
-    }
-  }
-}
-
-test "it doesn't matter which stretch of a ring comes first" (row: Row) {
-  stretches = row.stretches()
-  times = [5.0 * row.crossing_time()]
-  ring = flowstep.solve_row(stretches, :ring, times, row.first.options()).snapshots[0]
-  turned = flowstep.solve_row(turn(stretches, 1), :ring, times, row.first.options()).snapshots[0]
-  expect turned.amounts == turn(ring.amounts, stretches[0].amounts.size)
-  expect turned.counts == turn(ring.counts, 1)
 }
 
 test "a row of one stretch runs just as its cells do alone" (

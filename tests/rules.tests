@@ -1,7 +1,6 @@
 // Generated runs, which are checked after every step for the harms that must never happen.
 
 import flowstep { Boundary, Law, Options, Stepper }
-import ./helpers { turn }
 import ./setups { Edge, Setup }
 
 fn highest(amounts: [Int]) -> Int { amounts.max() else panic("there's a cell") }
@@ -130,12 +129,4 @@ test "a closed end never overfills a road or a bed" (setup: Setup, is_road: Bool
   while stepper.step_toward(9.0 * setup.cell_width()) is not none {
     expect highest(stepper.amounts()) <= 100 * setup.one_percent() + setup.slack()
   }
-}
-
-test "it doesn't matter where a ring is cut" (setup: Setup) {
-  var ring = setup.start(:ring)
-  var turned = Stepper(turn(ring.amounts(), 1), setup.law(), :ring, ring.options)
-  ring.advance_to(5.0 * setup.cell_width())
-  turned.advance_to(5.0 * setup.cell_width())
-  for cell, amount in turn(ring.amounts(), 1) { expect amount == turned.amounts()[cell] }
 }

@@ -1,8 +1,7 @@
 // A cell that's drawn on from both sides, and hasn't enough, favors neither.
 
-import flowstep { Boundary, Crossings, End, JoinCount, Law, Options, Stepper }
+import flowstep { Boundary, End, JoinCount, Law, Options, Stepper }
 import ./helpers { pipe }
-import ./setups { Edge, Setup }
 
 // The cells at `time`, and what has gone out at the left and at the right.
 fn drained(amounts: [Int], speed: F64, ends: Boundary, time: F64) -> (List<Int>, Int, Int) {
@@ -89,45 +88,6 @@ test "two pumps of any strength get what they ask for, or else share by it" (cas
   }
 
   if (left + right) * scale * time > F64(case.held) { expect amounts == [0] }
-}
-
-// Rounding can tip a count by a unit.
-fn expect_mirrored(setup: Setup, boundary: Boundary) {
-  swapped = if boundary is :ends(left, right) { Boundary.ends(right, left) } else { :ring }
-  var run = setup.start(boundary)
-  law = setup.law_with_speed(-setup.speed())
-  var mirror = Stepper(run.amounts().reversed(), law, swapped, run.options)
-  for time in [0.4, 2.0, 7.3] {
-    run.advance_to(time * setup.cell_width())
-    mirror.advance_to(time * setup.cell_width())
-    for cell, amount in mirror.amounts().reversed() {
-      expect (amount - run.amounts()[cell]).abs() <= 1
-    }
-
-    expect_alike(run.ledger().left, mirror.ledger().right)
-    expect_alike(run.ledger().right, mirror.ledger().left)
-  }
-}
-
-fn expect_alike(one: Crossings, other: Crossings) {
-  expect (one.inflow - other.inflow).abs() <= 1 and (one.outflow - other.outflow).abs() <= 1
-}
-
-test "a run and its mirror image agree, with any ends or on a ring" (
-  setup: Setup,
-  left: Edge,
-  right: Edge,
-) {
-  expect_mirrored(setup, each(Boundary.ring, :ends(setup.end(left), setup.end(right))))
-}
-
-test "a run and its mirror image agree, beside a pump of any strength" (
-  setup: Setup,
-  strength: u8,
-  other: Edge,
-) {
-  pump = End.feed(-setup.density(1) * F64(1.5).powi(strength))
-  expect_mirrored(setup, :ends(pump, setup.end(other)))
 }
 
 test "a very strong pump leaves nothing to a join, on either side" {

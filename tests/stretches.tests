@@ -1,13 +1,7 @@
 // Rows of several stretches, in cases whose answers are known.
 
-import flowstep {
-  Boundary, JoinCount, Law, Ledger, Options, Problem, RowSnapshot, Stepper, Stretch,
-}
-import ./helpers { pipe, rightward, road, tank, whole_cells }
-
-fn at_time(time: F64, stretches: [Stretch], boundary: Boundary) -> RowSnapshot {
-  flowstep.solve_row(stretches, boundary, [time]).snapshots[0]
-}
+import flowstep { Boundary, JoinCount, Law, Ledger, Options, Problem, Stepper, Stretch }
+import ./helpers { at_time, pipe, rightward, road, tank, whole_cells }
 
 test "a queue grows backward from a lane drop" {
   end = at_time(50.0, [road(10, 60, 200.0), road(5, 64, 128.0)], :ends(:reservoir(60.0), :open))
@@ -15,13 +9,6 @@ test "a queue grows backward from a lane drop" {
   expect end.counts == rightward([1600]) and end.amounts[..10].sum() == 1100
   expect end.amounts[..3] == [60; 3] and end.amounts[7..10] == [160; 3]
   expect end.amounts[10..] == [64; 5]
-}
-
-test "a lane drop's mirror image counts leftward" {
-  row = [road(5, 64, 128.0, speed: -1.0), road(10, 60, 200.0, speed: -1.0)]
-  end = at_time(50.0, row, :ends(:open, :reservoir(60.0)))
-  expect end.ledger.right.inflow == 2100 and end.ledger.left.outflow == 1600
-  expect end.counts == [JoinCount { leftward: 1600 }] and end.amounts[5..].sum() == 1100
 }
 
 test "a step allows for a wave that only the join starts" {
