@@ -2,10 +2,10 @@
 // be so long that the last bit of a flow is worth many units.
 
 import flowstep { Boundary, Law, Stepper, Stretch }
+import ./helpers { highest, lowest }
 
 fn expect_no_wiggles(start: [Int], take law: Law, boundary: Boundary, target: F64, slack: Int) {
-  low = start.min() else panic("there's a cell")
-  high = start.max() else panic("there's a cell")
+  (low, high) = (lowest(start), highest(start))
   halves = [Stretch { amounts: start[..2], law }, Stretch { amounts: start[2..], law }]
   var road = if each(false, true) {
     Stepper.of_row(halves, boundary)

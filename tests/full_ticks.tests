@@ -1,7 +1,7 @@
 // Runs whose tick is, on paper, just the longest stable step.
 
 import flowstep { Law, Options, Stepper }
-import ./helpers { pipe, pulse, pulse_ring, rightward }
+import ./helpers { highest, lowest, pipe, pulse, pulse_ring, rightward }
 import ./setups { Edge, Row, Setup }
 
 fn cell_a_tick() -> Stepper {
@@ -138,8 +138,7 @@ test "a time that's further from a full tick than rounding doesn't stretch a ste
 test "a full tick lets a front overshoot by no more than its steps pass the limit" (setup: Setup) {
   full_courant = Setup { ..setup, courant: 10 }
   var run = full_courant.start(:ring, full_tick(full_courant))
-  start = run.amounts().sorted()
-  (low, high) = (start[0], start[start.size - 1])
+  (low, high) = (lowest(run.amounts()), highest(run.amounts()))
   var excess = 0.0
   while run.steps < 100 and run.step_toward(1e9) is some(step) {
     excess += max((step.to - step.from) * step.fastest_wave / setup.cell_width() - 1.0, 0.0)

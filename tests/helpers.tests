@@ -48,3 +48,6 @@ pub fn end_times(steps: [Step]) -> List<F64> { steps.map(step => step.to) }
 
 // Rounding can tip a count by a unit.
 pub fn is_near(one: Int, other: Int) -> Bool { (one - other).abs() <= 1 }
+
+pub fn highest(amounts: [Int]) -> Int { amounts.max() else panic("there's a cell") }
+pub fn lowest(amounts: [Int]) -> Int { amounts.min() else panic("there's a cell") }

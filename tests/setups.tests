@@ -136,3 +136,9 @@ pub fn Row.start(self, tick: F64? = none) -> Stepper {
 
   Stepper.of_row(@stretches(), @boundary(), Options { ..@first.options(), tick }, caps)
 }
+
+// The part of a whole row's `amounts` that's in one of these stretches.
+pub fn amounts_in(stretches: [Setup], stretch: Int, amounts: [Int]) -> List<Int> {
+  sizes = stretches.map(setup => setup.amounts().size)
+  amounts[sizes[..stretch].sum()..sizes[..=stretch].sum()]
+}

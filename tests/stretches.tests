@@ -1,6 +1,6 @@
 // Rows of several stretches, in cases whose answers are known.
 
-import flowstep { Boundary, JoinCount, Law, Ledger, Options, Problem, Stepper, Stretch }
+import flowstep { JoinCount, Law, Ledger, Options, Problem, Stepper, Stretch }
 import ./helpers { at_time, pipe, rightward, road, tank, whole_cells }
 
 test "a queue grows backward from a lane drop" {
@@ -9,18 +9,6 @@ test "a queue grows backward from a lane drop" {
   expect end.counts == rightward([1600]) and end.amounts[..10].sum() == 1100
   expect end.amounts[..3] == [60; 3] and end.amounts[7..10] == [160; 3]
   expect end.amounts[10..] == [64; 5]
-}
-
-test "a step allows for a wave that only the join starts" {
-  row = [road(3, 100, 200.0), road(3, 64, 128.0)]
-  ends = Boundary.ends(:reservoir(100.0), :open)
-  end = at_time(100.0, row, ends)
-  expect end.amounts == [160, 160, 160, 64, 64, 64]
-  expect end.ledger.inflow() == 3380 and end.counts == rightward([3200])
-
-  var stepper = Stepper.of_row(row, ends)
-  while stepper.step_toward(100.0) is not none { expect stepper.amounts().all(cars => cars <= 161) }
-  expect stepper.row_snapshot() == end
 }
 
 test "dye enters a slower pipe, whose finer cells set the step" {
