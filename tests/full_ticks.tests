@@ -47,12 +47,6 @@ test "a tick may be just the default courant's step, but not a billionth longer"
   expect run.steps == steps
 }
 
-test "a longer tick is split into the longest stable steps" {
-  var run = pulse_ring(Options { tick: 1.0 })
-  for end in [0.9, 1.0, 1.9, 2.0] { expect run.step_toward(2.0)?.to == end }
-  expect run.amounts() == [26, 236, 1102, 236]
-}
-
 // How a caller works out the times of its snapshots. Each way rounds differently.
 type Reckoning = in_ticks | in_snapshots | running_sum
 

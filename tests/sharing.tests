@@ -1,7 +1,7 @@
 // A cell that's drawn on from both sides, and hasn't enough, favors neither.
 
 import flowstep { Boundary, End, JoinCount, Law, Options, Stepper }
-import ./helpers { pipe }
+import ./helpers { pipe, rightward, whole_cells }
 
 // The cells at `time`, and what has gone out at the left and at the right.
 fn drained(amounts: [Int], speed: F64, ends: Boundary, time: F64) -> (List<Int>, Int, Int) {
@@ -88,6 +88,20 @@ test "two pumps of any strength get what they ask for, or else share by it" (cas
   }
 
   if (left + right) * scale * time > F64(case.held) { expect amounts == [0] }
+}
+
+test "a pump of any strength shares its cell with a join" {
+  fifth = each(20, 1 << 59)
+  pump = End.feed(-20.0 * F64(fifth))
+  var east =
+    Stepper.of_row([pipe([5 * fifth], 1.0), pipe([0], 1.0)], :ends(pump, :closed), whole_cells)
+  east.advance_to(1.0)
+  expect east.amounts() == [0, fifth] and east.counts() == rightward([fifth])
+
+  var west =
+    Stepper.of_row([pipe([0], -1.0), pipe([5 * fifth], -1.0)], :ends(:closed, pump), whole_cells)
+  west.advance_to(1.0)
+  expect west.amounts() == [fifth, 0] and west.counts() == [JoinCount { leftward: fifth }]
 }
 
 test "a very strong pump leaves nothing to a join, on either side" {

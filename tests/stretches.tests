@@ -1,7 +1,8 @@
 // Rows of several stretches, in cases whose answers are known.
 
-import flowstep { JoinCount, Law, Ledger, Options, Problem, Stepper, Stretch }
-import ./helpers { at_time, pipe, rightward, road, tank, whole_cells }
+import flowstep { Boundary, JoinCount, Law, Ledger, Options, Problem, Stepper, Stretch }
+import ./helpers { at_time, pipe, rightward, road, tank }
+import ./setups { Edge, Setup }
 
 test "a queue grows backward from a lane drop" {
   end = at_time(50.0, [road(10, 60, 200.0), road(5, 64, 128.0)], :ends(:reservoir(60.0), :open))
@@ -81,20 +82,6 @@ test "a join that starts no wave doesn't shorten the step" {
   expect end.steps == 1 and end.amounts == [100, 100, 50, 50] and end.counts == rightward([50_000])
 }
 
-test "a pump of any strength shares its cell with a join" {
-  fifth = each(20, 1 << 59)
-  pump = flowstep.End.feed(-20.0 * F64(fifth))
-  var east =
-    Stepper.of_row([pipe([5 * fifth], 1.0), pipe([0], 1.0)], :ends(pump, :closed), whole_cells)
-  east.advance_to(1.0)
-  expect east.amounts() == [0, fifth] and east.counts() == rightward([fifth])
-
-  var west =
-    Stepper.of_row([pipe([0], -1.0), pipe([5 * fifth], -1.0)], :ends(:closed, pump), whole_cells)
-  west.advance_to(1.0)
-  expect west.amounts() == [fifth, 0] and west.counts() == [JoinCount { leftward: fifth }]
-}
-
 test "a road whose supply is pumped away empties as it would behind a closed end" {
   row = [pipe([2500], 1.0, cell_width: 100.0), road(20, 50, 100.0)]
   end = at_time(20.0, row, :ends(:feed(-1e15), :open))
@@ -116,4 +103,19 @@ test "a bad row is refused" {
   )
   unbounded = Stretch { ..first, law: Law { ..first.law, max_density: bad } }
   expect Stepper.of_row([first, unbounded], tank) fails :bad_setting(:max_density)
+}
+
+test "a row of one stretch runs just as its cells do alone" (
+  setup: Setup,
+  left: Edge,
+  right: Edge,
+) {
+  boundary = each(Boundary.ring, :ends(setup.end(left), setup.end(right)))
+  var alone = setup.start(boundary)
+  var row =
+    Stepper.of_row([setup.stretch()], boundary, Options { ..setup.options(), cell_width: 7.0 })
+
+  for _ in 0..8 {
+    expect row.step_toward(10.0) == alone.step_toward(10.0) and row.snapshot() == alone.snapshot()
+  }
 }

@@ -124,6 +124,12 @@ test "a tick that's too long for the waves is reached in stable steps" {
   expect run.amounts() == solve_ring(none, [2.0, 4.0, 5.0]).1[2]
 }
 
+test "a longer tick is split into the longest stable steps" {
+  var run = pulse_ring(Options { tick: 1.0 })
+  for end in [0.9, 1.0, 1.9, 2.0] { expect run.step_toward(2.0)?.to == end }
+  expect run.amounts() == [26, 236, 1102, 236]
+}
+
 test "a tick is split once the waves speed up" {
   var full = Stepper.of_row([road(4, 50, 100.0)], open, Options { tick: 5.0 })
   expect end_times(steps_to(edit full, 10.0)) == [5.0, 10.0]

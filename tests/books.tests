@@ -1,7 +1,32 @@
-// Generated rows of stretches, which are checked for the harms that must never happen.
+// Drawn runs, whose books are checked after every step.
 
-import flowstep { Boundary, RowSnapshot, Stepper }
+import flowstep { RowSnapshot }
+import ./helpers { lowest }
 import ./setups { Edge, Row, Setup, amounts_in }
+
+test "with any ends, the books balance, no cell is negative and the time is met" (
+  setup: Setup,
+  left: Edge,
+  right: Edge,
+) {
+  var stepper = setup.start(:ends(setup.end(left), setup.end(right)))
+  total = stepper.amounts().sum()
+  target = 7.3 * setup.cell_width()
+  var time = 0.0
+  while stepper.step_toward(target) is some(step) {
+    expect step.from == time and time < step.to <= target
+    time = step.to
+    ledger = stepper.ledger()
+    expect stepper.amounts().sum() == total + ledger.inflow() - ledger.outflow()
+    expect lowest(stepper.amounts()) >= 0
+    if left is :closed { expect ledger.left.inflow == 0 and ledger.left.outflow == 0 }
+    if right is :closed {
+      expect ledger.right.inflow == 0 and ledger.right.outflow == 0
+    }
+  }
+
+  expect time == target
+}
 
 // The units that have gone right, less those that have gone left, where each stretch begins and
 // where the last one ends.
@@ -36,33 +61,4 @@ test "each stretch's books balance, no count falls and no cap is passed" (row: R
   }
 
   expect stepper.time == 7.3 * row.crossing_time()
-}
-
-test "a join never overfills a road or a bed" (row: Row) {
-  closed = Row { ..row, ends: row.ends.map(_ => (Edge.closed, Edge.closed)) }
-  var stepper = closed.start()
-  while stepper.step_toward(20.0 * row.crossing_time()) is not none {
-    for at, setup in row.setups() {
-      if setup.shape is :drift | :ripples { continue }
-      jam = 100 * setup.one_percent() + setup.slack()
-      expect amounts_in(row.setups(), at, stepper.amounts()).all(amount => amount <= jam)
-    }
-  }
-}
-
-test "a row of one stretch runs just as its cells do alone" (
-  setup: Setup,
-  left: Edge,
-  right: Edge,
-) {
-  boundary = each(Boundary.ring, :ends(setup.end(left), setup.end(right)))
-  var alone = setup.start(boundary)
-  var row = Stepper.of_row([setup.stretch()], boundary, flowstep.Options {
-    ..setup.options(),
-    cell_width: 7.0,
-  })
-
-  for _ in 0..8 {
-    expect row.step_toward(10.0) == alone.step_toward(10.0) and row.snapshot() == alone.snapshot()
-  }
 }

@@ -1,32 +1,8 @@
-// Generated runs, which are checked after every step for the harms that must never happen.
+// No front overshoots, and no road or bed is overfilled, but for rounding.
 
 import flowstep { Law, Options, Stepper }
 import ./helpers { highest, lowest }
-import ./setups { Edge, Setup }
-
-test "with any ends, the books balance, no cell is negative and the time is met" (
-  setup: Setup,
-  left: Edge,
-  right: Edge,
-) {
-  var stepper = setup.start(:ends(setup.end(left), setup.end(right)))
-  total = stepper.amounts().sum()
-  target = 7.3 * setup.cell_width()
-  var time = 0.0
-  while stepper.step_toward(target) is some(step) {
-    expect step.from == time and time < step.to <= target
-    time = step.to
-    ledger = stepper.ledger()
-    expect stepper.amounts().sum() == total + ledger.inflow() - ledger.outflow()
-    expect lowest(stepper.amounts()) >= 0
-    if left is :closed { expect ledger.left.inflow == 0 and ledger.left.outflow == 0 }
-    if right is :closed {
-      expect ledger.right.inflow == 0 and ledger.right.outflow == 0
-    }
-  }
-
-  expect time == target
-}
+import ./setups { Edge, Row, Setup, amounts_in }
 
 test "no cell goes above the highest or below the lowest that it started among" (
   setup: Setup,
@@ -63,5 +39,17 @@ test "a closed end never overfills a road or a bed" (setup: Setup, is_road: Bool
   var stepper = crowded.start(:ends(:closed, :closed))
   while stepper.step_toward(9.0 * setup.cell_width()) is not none {
     expect highest(stepper.amounts()) <= 100 * setup.one_percent() + setup.slack()
+  }
+}
+
+test "a join never overfills a road or a bed" (row: Row) {
+  closed = Row { ..row, ends: row.ends.map(_ => (Edge.closed, Edge.closed)) }
+  var stepper = closed.start()
+  while stepper.step_toward(20.0 * row.crossing_time()) is not none {
+    for at, setup in row.setups() {
+      if setup.shape is :drift | :ripples { continue }
+      jam = 100 * setup.one_percent() + setup.slack()
+      expect amounts_in(row.setups(), at, stepper.amounts()).all(amount => amount <= jam)
+    }
   }
 }
